@@ -2,8 +2,11 @@
 import colors
 import ./rgb { Rgb, black, white }
 
+// The ratio of black to white.
+pub const greatest = 2100
+
 // A contrast ratio in hundredths, so that 450 is 4.5 to 1.
-pub type Ratio = Int where 100 <= it <= 2100
+pub type Ratio = Int where 100 <= it <= greatest
 
 const full_light = 1_000_000_000
 
