@@ -1,0 +1,46 @@
+// All that a designer chooses. Both themes are worked out from this alone.
+import ./contrast { Ratio }
+import ./ramp { Warmth }
+import ./rgb { Rgb }
+import ./roles { Role }
+
+pub table Mode | title: Str {
+  light        | "Light"
+  dark         | "Dark"
+}
+
+// The contrast that text has to have. WCAG's lowest minimum is 3 to 1.
+pub type Target = Int where 300 <= it <= contrast.greatest
+
+// WCAG asks this much of edges and shapes, whatever it asks of text.
+const mark_contrast = 300
+
+pub data Design {
+  brand: Rgb = Rgb(0x0f8b8d),
+  warmth: Warmth = 35,
+  target: Target = 450,
+  pins: Map<(Mode, Role), Rgb> = Map(),
+}
+
+pub fn Design.pinned(self, mode: Mode, role: Role) -> Rgb? { @pins.get((mode, role)) }
+
+// Pins a role in one theme, or frees it if `color` is none.
+pub fn Design.set_pin(edit self, mode: Mode, role: Role, color: Rgb?) {
+  claim @pinned(mode, role) == color
+  claim every other: (Mode, Role) {
+    other == (mode, role) or @pins.get(other) == (old @pins).get(other)
+  }
+
+  claim identical(self, Design { ..old self, pins: @pins })
+
+  if color is some(chosen) {
+    @pins[(mode, role)] = chosen
+  } else {
+    _ = @pins.swap_remove((mode, role))
+  }
+}
+
+// The contrast that a role needs with each surface that it sits on.
+pub fn Design.needed_by(self, role: Role) -> Ratio {
+  if role.kind == :mark { mark_contrast } else { @target }
+}
