@@ -1,0 +1,98 @@
+// Where each role would go if contrast didn't matter. This is all a matter of taste, and
+// theme.stet keeps its rules whatever the levels here are.
+import ./contrast
+import ./design { Mode }
+import ./families { Family, Ramps }
+import ./ramp { Level, Ramp, darkest, level_of }
+import ./rgb { Rgb, white }
+import ./roles { Role }
+import ./swatch { Swatch, Wish }
+
+// Each pair of numbers is for a role on a light surface, and then on a dark one.
+type Recipe =
+  | shade(Family, Level, Level)
+  | offset(Role, Int, Int)    // So many levels darker than another role.
+  | like(Role, Level, Level)  // A shade of another role's ramp, or that role's pin if it suits.
+  | brand_fill
+  | button_state(Int)  // So many levels from the button.
+
+table recipe(role: Role) -> Recipe {
+  :page                => :shade(:gray, 7, 188)
+  :text                => :shade(:gray, 178, 12)
+  :muted_text          => :shade(:gray, 112, 74)
+  :card                => :offset(:page, -6, -9)
+  :table_header        => :offset(:card, 7, -7)
+  :selected_row        => :shade(:brand, 13, 165)
+  :border              => :offset(:card, 24, -19)
+  :card_text           => :like(:text, 178, 12)
+  :card_muted_text     => :like(:muted_text, 112, 74)
+  :sidebar             => :offset(:page, 8, 5)
+  :sidebar_text        => :like(:text, 140, 54)
+  :current_item        => :shade(:brand, 32, 158)
+  :current_item_text   => :shade(:brand, 156, 22)
+  :button              => :brand_fill
+  :button_text         => :shade(:brand, 186, 0)
+  :hovered_button      => :button_state(11)
+  :hovered_button_text => :like(:button_text, 186, 0)
+  :pressed_button      => :button_state(22)
+  :pressed_button_text => :like(:button_text, 186, 0)
+  :button_edge         => :offset(:button, 0, 0)
+  :field               => :offset(:card, -2, 7)
+  :field_edge          => :shade(:gray, 76, 124)
+  :field_text          => :like(:text, 178, 12)
+  :placeholder         => :like(:muted_text, 92, 96)
+  :success             => :shade(:green, 16, 162)
+  :success_text        => :shade(:green, 120, 52)
+  :warning             => :shade(:amber, 15, 160)
+  :warning_text        => :shade(:amber, 118, 44)
+  :danger              => :shade(:red, 16, 164)
+  :danger_text         => :shade(:red, 108, 58)
+  :link                => :shade(:brand, 106, 58)
+  :focus_ring          => :shade(:brand, 90, 68)
+  :chart               => :shade(:brand, 76, 84)
+}
+
+// `ground` says whether the role's home is light or dark. `settled` has the roles before this one.
+pub fn wish_for(role: Role, ground: Mode, brand: Rgb, ramps: Ramps, settled: [Swatch]) -> Wish {
+  claim role == :button or result.tone == ground
+
+  match recipe(role) {
+    :shade(family, on_light, on_dark) => {
+      level = if ground == :light { on_light } else { on_dark }
+      Wish { source: :family(family), ramp: ramps.get(family), level, tone: ground }
+    }
+    :offset(other, on_light, on_dark) => {
+      leader = settled[Int(other)]
+      level = leader.level + if ground == :light { on_light } else { on_dark }
+      Wish { ..leader.wish, level: level.clamp(0, darkest), tone: ground }
+    }
+    :like(other, on_light, on_dark) => {
+      leader = settled[Int(other)]
+      if leader.wish.source == :pin(other) and leader.wish.tone == ground { return leader.wish }
+      Wish { ..leader.wish, level: if ground == :light { on_light } else { on_dark }, tone: ground }
+    }
+    :brand_fill => {
+      (level, tone) = brand_fill(brand, ground)
+      Wish { source: :family(:brand), ramp: ramps.get(:brand), level, tone }
+    }
+    :button_state(distance) => {
+      button = settled[Int(Role.button)]
+      Wish { ..button.wish, level: button_state(button.level, ground, distance), tone: ground }
+    }
+  }
+}
+
+// On a light page a button is the brand's own color, with a white label unless that would darken
+// it a long way. On a dark page it's a light shade, so that a navy or black brand isn't lost.
+fn brand_fill(brand: Rgb, ground: Mode) -> (Level, Mode) {
+  level = level_of(brand)
+  if ground == :dark { return (min(min(level, darkest - level), 66), :light) }
+  (level, if contrast.ratio(brand, white) >= 300 { :dark } else { :light })
+}
+
+// A button that's pressed moves away from its label's color, unless the ramp ends too soon there.
+fn button_state(button: Level, tone: Mode, distance: Int) -> Level {
+  room = 30
+  goes_darker = if tone == :dark { button <= darkest - room } else { button < room }
+  (button + if goes_darker { distance } else { -distance }).clamp(0, darkest)
+}
