@@ -1,12 +1,12 @@
 // All that a designer chooses. Both themes are worked out from this alone.
 import ./contrast { Ratio }
 import ./ramp { Warmth }
-import ./rgb { Rgb }
+import ./rgb { Rgb, black, white }
 import ./roles { Role }
 
-pub table Mode | title: Str {
-  light        | "Light"
-  dark         | "Dark"
+pub table Mode | title: Str | strongest_ink: Rgb {
+  light        | "Light"    | black
+  dark         | "Dark"     | white
 }
 
 // The contrast that text has to have. WCAG's lowest minimum is 3 to 1.
@@ -23,6 +23,10 @@ pub data Design {
 }
 
 pub fn Design.pinned(self, mode: Mode, role: Role) -> Rgb? { @pins.get((mode, role)) }
+
+pub spec fn Design.has_no_pins(self, mode: Mode) -> Bool {
+  every role: Role { @pinned(mode, role) is none }
+}
 
 // Pins a role in one theme, or frees it if `color` is none.
 pub fn Design.set_pin(edit self, mode: Mode, role: Role, color: Rgb?) {

@@ -3,6 +3,7 @@ import ./contrast
 import ./design { Design, Mode }
 import ./families { Ramps }
 import ./fitting { fit }
+import ./promises { are_untroubled, is_readable, is_untroubled, keeps_rules }
 import ./ramp { Ramp, level_of }
 import ./recipes
 import ./rgb { Rgb, black, white }
@@ -14,28 +15,7 @@ pub type Theme { pub readonly design: Design, pub readonly mode: Mode, swatches:
   claim every role: Role {
     keeps_rules(@design, @mode, role, @swatches[Int(role)], @swatches)
   }
-
-// A pinned role has exactly its pin's color. Any other text or mark is readable wherever it sits,
-// unless no shade of its ramp would be.
-spec fn keeps_rules(
-  design: Design,
-  mode: Mode,
-  role: Role,
-  swatch: Swatch,
-  settled: [Swatch],
-) -> Bool {
-  if design.pinned(mode, role) is some(pin) { return swatch.color == pin }
-  not role.is_checked()
-    or is_readable(design, role, swatch.color, settled)
-    or every shade in swatch.wish.ramp.shades { not is_readable(design, role, shade, settled) }
-}
-
-spec fn is_readable(design: Design, role: Role, color: Rgb, settled: [Swatch]) -> Bool {
-  every below in sits_on(role) {
-    Int(below) < settled.size
-      and contrast.ratio(color, settled[Int(below)].color) >= design.needed_by(role)
-  }
-}
+  claim if @design.has_no_pins(@mode) { are_untroubled(@design, @mode, @swatches) }
 
 pub fn Theme.new(design: Design, mode: Mode) -> Theme {
   claim identical(result.design, design) and result.mode == mode
@@ -49,6 +29,8 @@ pub fn Theme.new(design: Design, mode: Mode) -> Theme {
         keeps_rules(design, mode, done, swatches[Int(done)], swatches)
       }
     }
+
+    invariant if design.has_no_pins(mode) { are_untroubled(design, mode, swatches) }
 
     swatches.push(settle(design, mode, role, ramps, swatches))
   }
@@ -65,12 +47,19 @@ pub fn Theme.is_pinned(self, role: Role) -> Bool { @design.pinned(@mode, role) i
 fn settle(design: Design, mode: Mode, role: Role, ramps: Ramps, settled: [Swatch]) -> Swatch {
   require settled.size == Int(role)
   claim keeps_rules(design, mode, role, result, settled)
+  claim if design.has_no_pins(mode) and are_untroubled(design, mode, settled) {
+    is_untroubled(design, mode, role, result, settled)
+  }
 
   ground = if sits_on(role).first() is some(home) { settled[Int(home)].wish.tone } else { mode }
   if design.pinned(mode, role) is some(pin) { return pinned_swatch(role, pin, ground) }
 
   wish = recipes.wish_for(role, ground, design.brand, ramps, settled)
   level = fit(wish.ramp, wish.level, neighbors(role, wish.tone, settled), design.needed_by(role))
+  prove if role.is_checked() and are_untroubled(design, mode, settled) {
+    is_readable(design, role, ground.strongest_ink, settled)
+  }
+
   Swatch { color: wish.ramp.shades[level], level, wish }
 }
 
@@ -90,14 +79,10 @@ fn pinned_swatch(role: Role, color: Rgb, ground: Mode) -> Swatch {
 // has to leave room for the strongest text that could go on it.
 fn neighbors(role: Role, tone: Mode, settled: [Swatch]) -> List<Rgb> {
   match role.kind {
-    :surface => [strongest_ink(tone)]
+    :surface => [tone.strongest_ink]
     :text | :mark => sits_on(role).map(below => settled[Int(below)].color)
     :divider => []
   }
-}
-
-fn strongest_ink(tone: Mode) -> Rgb {
-  if tone == :light { black } else { white }
 }
 
 fn tone_of(surface: Rgb) -> Mode {

@@ -1,0 +1,83 @@
+// Measures each text and mark against each surface that it sits on.
+import ./contrast { Ratio }
+import ./design { Mode }
+import ./rgb { Rgb }
+import ./roles { Role, sits_on }
+import ./theme { Theme }
+
+pub data Pairing {
+  mode: Mode,
+  role: Role,
+  surface: Role,
+  color: Rgb,
+  background: Rgb,
+  needed: Ratio,
+}
+
+pub fn Pairing.ratio(self) -> Ratio { contrast.ratio(@color, @background) }
+
+pub fn Pairing.passes(self) -> Bool { @ratio() >= @needed }
+
+pub fn Pairing.title(self) -> Text { "{@role.title} on {@surface.title.lower_ascii()}" }
+
+pub fn measure(theme: Theme, role: Role, surface: Role) -> Pairing {
+  claim result.role == role and result.surface == surface and result.mode == theme.mode
+  claim result.color == theme.color(role) and result.background == theme.color(surface)
+  claim result.needed == if role.kind == :mark { 300 } else { theme.design.target }
+
+  Pairing {
+    mode: theme.mode,
+    role,
+    surface,
+    color: theme.color(role),
+    background: theme.color(surface),
+    needed: theme.design.needed_by(role),
+  }
+}
+
+pub fn all(theme: Theme) -> List<Pairing> {
+  claim every role: Role {
+    every surface in sits_on(role) {
+      not role.is_checked() or result.has(measure(theme, role, surface))
+    }
+  }
+
+  claim every pairing in result {
+    pairing.role.is_checked()
+      and sits_on(pairing.role).has(pairing.surface)
+      and pairing == measure(theme, pairing.role, pairing.surface)
+  }
+
+  Role.all
+    .filter(role => role.is_checked())
+    .flat_map(role => sits_on(role).map(surface => measure(theme, role, surface)))
+}
+
+pub fn failures(theme: Theme) -> List<Pairing> {
+  // No unreadable text goes unreported, and there are no false alarms.
+  claim every role: Role {
+    every surface in sits_on(role) {
+      role.kind != :text
+        or contrast.ratio(theme.color(role), theme.color(surface)) >= theme.design.target
+        or result.has(measure(theme, role, surface))
+    }
+  }
+
+  claim every failure in result {
+    contrast.ratio(theme.color(failure.role), theme.color(failure.surface)) < failure.needed
+  }
+
+  // Someone who pins nothing never sees a failure, whatever else they choose.
+  claim if theme.design.has_no_pins(theme.mode) { result.is_empty() }
+
+  all(theme).filter(pairing => not pairing.passes())
+}
+
+// Up to WCAG's AA, no pin can make a role fail if it's free to move and has just one surface.
+pub proof fn one_surface_never_fails(theme: Theme, role: Role, surface: Role) {
+  require role.is_checked() and not theme.is_pinned(role) and sits_on(role) == [surface]
+  require theme.design.target <= 450
+  claim measure(theme, role, surface).passes()
+
+  contrast.black_or_white_is_readable(theme.color(surface))
+}

@@ -1,0 +1,57 @@
+// What's proved of every theme. These functions are only for claims, and never run. In each,
+// `settled` has the swatches that have been worked out so far, in the order of the roles.
+import ./contrast
+import ./design { Design, Mode }
+import ./rgb { Rgb, black, white }
+import ./roles { Role, sits_on }
+import ./swatch { Swatch }
+
+// A pinned role has exactly its pin's color. Any other text or mark is readable wherever it sits,
+// unless no shade of its ramp would be, not even white or black.
+pub spec fn keeps_rules(
+  design: Design,
+  mode: Mode,
+  role: Role,
+  swatch: Swatch,
+  settled: [Swatch],
+) -> Bool {
+  if design.pinned(mode, role) is some(pin) { return swatch.color == pin }
+  if not role.is_checked() or is_readable(design, role, swatch.color, settled) { return true }
+  not is_readable(design, role, white, settled)
+    and not is_readable(design, role, black, settled)
+    and every shade in swatch.wish.ramp.shades { not is_readable(design, role, shade, settled) }
+}
+
+// This is why nothing fails without a pin. Every surface leaves room for its tone's strongest ink,
+// and all but the buttons have the theme's tone, so that ink suits all of a role's surfaces at
+// once.
+pub spec fn is_untroubled(
+  design: Design,
+  mode: Mode,
+  role: Role,
+  swatch: Swatch,
+  settled: [Swatch],
+) -> Bool {
+  tone = swatch.wish.tone
+  match role.kind {
+    :surface => contrast.ratio(swatch.color, tone.strongest_ink) >= design.target
+      and (tone == mode or role.group == :buttons)
+    :text | :mark => is_readable(design, role, swatch.color, settled)
+    :divider => true
+  }
+}
+
+pub spec fn are_untroubled(design: Design, mode: Mode, settled: [Swatch]) -> Bool {
+  every role: Role {
+    if Int(role) < settled.size {
+      is_untroubled(design, mode, role, settled[Int(role)], settled)
+    }
+  }
+}
+
+pub spec fn is_readable(design: Design, role: Role, color: Rgb, settled: [Swatch]) -> Bool {
+  every below in sits_on(role) {
+    Int(below) < settled.size
+      and contrast.ratio(color, settled[Int(below)].color) >= design.needed_by(role)
+  }
+}
