@@ -20,9 +20,7 @@ pub fn Ramp.through(color: Rgb) -> Ramp {
 
   given = Oklch.from_rgb(color)
 
-  // Without a floor, the faint tint of a color near white or black would make a vivid ramp.
-  peak = given.chroma / max(fullness(given.lightness), 0.3)
-  var shades = tinted_shades(given.hue, peak)
+  var shades = tinted_shades(given.hue, given.chroma / fullness(given.lightness))
   shades[level_of(color)] = color
   Ramp { shades }
 }
@@ -56,5 +54,9 @@ fn tinted_shades(hue: F64, peak_chroma: F64) -> List<Rgb> {
   shades
 }
 
-// How much of its peak chroma a ramp has at a lightness. It fades out toward both ends.
-fn fullness(lightness: F64) -> F64 { max(4.0 * lightness * (1.0 - lightness), 0.0).pow(0.6) }
+// How much of its peak chroma a ramp has at a lightness. It's muted toward both ends, where
+// the surfaces are.
+fn fullness(lightness: F64) -> F64 {
+  middleness = 4.0 * lightness * (1.0 - lightness)
+  0.24 + 0.76 * middleness * middleness
+}

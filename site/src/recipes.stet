@@ -17,18 +17,18 @@ type Recipe =
   | button_state(Int)  // So many levels from the button.
 
 table recipe(role: Role) -> Recipe {
-  :page                => :shade(:gray, 7, 188)
+  :page                => :shade(:gray, 7, 182)
   :text                => :shade(:gray, 178, 12)
   :muted_text          => :shade(:gray, 112, 74)
-  :card                => :offset(:page, -6, -9)
+  :card                => :offset(:page, -6, -10)
   :table_header        => :offset(:card, 7, -7)
-  :selected_row        => :shade(:brand, 13, 165)
+  :selected_row        => :shade(:brand, 13, 157)
   :border              => :offset(:card, 24, -19)
   :card_text           => :like(:text, 178, 12)
   :card_muted_text     => :like(:muted_text, 112, 74)
   :sidebar             => :offset(:page, 8, 5)
   :sidebar_text        => :like(:text, 140, 54)
-  :current_item        => :shade(:brand, 32, 158)
+  :current_item        => :shade(:brand, 32, 152)
   :current_item_text   => :shade(:brand, 156, 22)
   :button              => :brand_fill
   :button_text         => :shade(:brand, 186, 0)
@@ -41,11 +41,11 @@ table recipe(role: Role) -> Recipe {
   :field_edge          => :shade(:gray, 76, 124)
   :field_text          => :like(:text, 178, 12)
   :placeholder         => :like(:muted_text, 92, 96)
-  :success             => :shade(:green, 16, 162)
+  :success             => :shade(:green, 16, 154)
   :success_text        => :shade(:green, 120, 52)
-  :warning             => :shade(:amber, 15, 160)
+  :warning             => :shade(:amber, 15, 152)
   :warning_text        => :shade(:amber, 118, 44)
-  :danger              => :shade(:red, 16, 164)
+  :danger              => :shade(:red, 16, 156)
   :danger_text         => :shade(:red, 108, 58)
   :link                => :shade(:brand, 106, 58)
   :focus_ring          => :shade(:brand, 90, 68)

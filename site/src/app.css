@@ -1,0 +1,22 @@
+.studio {
+  max-width: 1680px;
+  margin-inline: auto;
+  padding: 0 24px 48px;
+}
+
+.masthead {
+  display: flex;
+  flex-wrap: wrap;
+  align-items: center;
+  gap: 4px 12px;
+  padding-block: 14px;
+}
+
+h1 { margin: 0; font-size: 1.2rem; letter-spacing: -0.02em }
+.masthead p { margin: 0 }
+
+.previews {
+  display: grid;
+  grid-template-columns: repeat(auto-fit, minmax(min(100%, 340px), 1fr));
+  gap: 16px;
+}

@@ -1,0 +1,61 @@
+.words {
+  display: inline-flex;
+  align-items: center;
+  gap: 0 0.4em;
+  width: fit-content;
+}
+
+.words.failing {
+  flex-wrap: wrap;
+  border-radius: 2px;
+  outline: 1.5px dashed #f0263c;
+  outline-offset: 1px;
+}
+
+.edge {
+  position: relative;
+  border-style: solid;
+  border-width: var(--edge-width, 1px);
+  border-radius: var(--corner, 0.55em);
+}
+
+.edge > [data-surface] {
+  height: 100%;
+  border-radius: calc(var(--corner, 0.55em) - var(--edge-width, 1px) - 0.5px);
+}
+
+.bars {
+  position: relative;
+  display: flex;
+  align-items: end;
+  gap: 0.3em;
+  height: 3.9em;
+}
+
+.bars i {
+  flex: 1;
+  border-radius: 0.25em 0.25em 0.08em 0.08em;
+  background: currentColor;
+}
+
+/* A flag is white on black, so it meets any target itself, and its two rings show on any color. */
+.flag {
+  display: inline-flex;
+  align-items: center;
+  margin: 2px;
+  padding: 0 4px 0 1px;
+  border-radius: 4px;
+  background: #000;
+  color: #fff;
+  box-shadow: 0 0 0 1.5px #f0263c, 0 0 0 2.5px #fff;
+  font: 700 10px/14px var(--font-sans);
+  letter-spacing: 0;
+  white-space: nowrap;
+}
+
+.edge > .flag,
+.bars > .flag {
+  position: absolute;
+  top: -11px;
+  right: -4px;
+}

@@ -1,0 +1,70 @@
+// The only views that put a theme's colors on the sample application. Each one that draws a text or
+// a mark also measures it, and flags it if it fails.
+import icons { Icon }
+import ../contrast
+import ../pairings { Pairing, measure }
+import ../roles { Role }
+import ../theme { Theme }
+
+pub view Surface(theme: Theme, fill: Role, children: view(), ...div) {
+  <div data-surface={fill.name} style.background-color="{theme.color(fill).css()}" ...>
+    children()
+  </div>
+}
+
+// `over` has to be the nearest `Surface` round it, which preview.tests checks.
+pub view Words(theme: Theme, ink: Role, over: Role, children: view(), ...span) {
+  live pairing = measure(theme, ink, over)
+
+  <span
+    class="words"
+    class.failing={not @pairing.passes()}
+    data-ink={ink.name}
+    data-over={over.name}
+    style.color="{@pairing.color.css()}"
+    ...
+  >
+    children()
+    <Flag pairing={@pairing}/>
+  </span>
+}
+
+// A line round a control or a card. With `inside`, it has to show against that surface too.
+pub view Edge(theme: Theme, ink: Role, over: Role, inside: Role? = none, children: view(), ...div) {
+  live weakest = {
+    (outer, inner) = (measure(theme, ink, over), measure(theme, ink, inside else over))
+    if inner.ratio() < outer.ratio() { inner } else { outer }
+  }
+
+  <div
+    class="edge"
+    data-ink={ink.name}
+    data-over={over.name}
+    data-inside={inside?.name}
+    style.border-color="{@weakest.color.css()}"
+    ...
+  >
+    children()
+    if ink.is_checked() { <Flag pairing={@weakest}/> }
+  </div>
+}
+
+pub view Bars(theme: Theme, over: Role, percents: [Int]) {
+  live pairing = measure(theme, :chart, over)
+
+  <div class="bars" data-ink="chart" data-over={over.name} style.color="{@pairing.color.css()}">
+    for day, percent in percents key day { <i style.height="{percent}%"></i> }
+    <Flag pairing={@pairing}/>
+  </div>
+}
+
+view Flag(pairing: Pairing) {
+  if pairing.passes() { return }
+
+  ratio = contrast.measured_text(pairing.ratio())
+  label = "{pairing.title()} fails: it has {ratio} and needs {contrast.target_text(pairing.needed)}"
+
+  <span class="flag" role="img" aria-label={label} data-tip={label}>
+    <Icon name={icons.x}/>{ratio}
+  </span>
+}
