@@ -15,6 +15,8 @@
 h1 { margin: 0; font-size: 1.2rem; letter-spacing: -0.02em }
 .masthead p { margin: 0 }
 
+main { display: grid; gap: 18px }
+
 .previews {
   display: grid;
   grid-template-columns: repeat(auto-fit, minmax(min(100%, 340px), 1fr));

@@ -1,6 +1,6 @@
 import widgets/tooltips
-import ./design { Design }
-import ./theme { Theme }
+import ./studio
+import ./views/choices { Choices }
 import ./views/preview { Preview }
 
 view Page() {
@@ -10,9 +10,10 @@ view Page() {
       <p class="muted">"Three choices make two themes, with every pairing checked."</p>
     </header>
     <main>
+      <Choices/>
       <div class="previews">
-        <Preview theme={Theme(Design {}, :light)}/>
-        <Preview theme={Theme(Design {}, :dark)}/>
+        <Preview theme={studio.light}/>
+        <Preview theme={studio.dark}/>
       </div>
     </main>
     <tooltips.Tooltips/>

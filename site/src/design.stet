@@ -16,8 +16,8 @@ pub type Target = Int where 300 <= it <= contrast.greatest
 const mark_contrast = 300
 
 pub data Design {
-  brand: Rgb = Rgb(0x0f8b8d),
-  warmth: Warmth = 35,
+  brand: Rgb = Rgb(0x5b4bd6),
+  warmth: Warmth = 20,
   target: Target = 450,
   pins: Map<(Mode, Role), Rgb> = Map(),
 }

@@ -1,0 +1,16 @@
+// The page's state: the design that's being worked on, and the themes that follow from it.
+import ./design { Design, Mode, Target }
+import ./ramp { Warmth }
+import ./rgb { Rgb }
+import ./theme { Theme }
+
+pub var current = Design {}
+
+pub live light = Theme(@current, :light)
+pub live dark = Theme(@current, :dark)
+
+pub fn set_brand(brand: Rgb) { @current.brand = brand }
+
+pub fn set_warmth(warmth: Warmth) { @current.warmth = warmth }
+
+pub fn set_target(target: Target) { @current.target = target }
