@@ -15,10 +15,18 @@
 h1 { margin: 0; font-size: 1.2rem; letter-spacing: -0.02em }
 .masthead p { margin: 0 }
 
-main { display: grid; gap: 18px }
+main { display: grid; grid-template-columns: minmax(0, 1fr) 312px; gap: 16px 20px }
+.top { grid-column: 1 / -1 }
+.beside { grid-area: 2 / 2 / span 2 }
 
 .previews {
   display: grid;
   grid-template-columns: repeat(auto-fit, minmax(min(100%, 340px), 1fr));
   gap: 16px;
+}
+
+@media (width < 1000px) {
+  .studio { padding: 0 14px 50dvh }
+  main { grid-template-columns: minmax(0, 1fr) }
+  .beside { display: contents }
 }

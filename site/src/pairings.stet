@@ -18,6 +18,8 @@ pub fn Pairing.ratio(self) -> Ratio { contrast.ratio(@color, @background) }
 
 pub fn Pairing.passes(self) -> Bool { @ratio() >= @needed }
 
+pub fn Pairing.involves(self, role: Role) -> Bool { @role == role or @surface == role }
+
 pub fn Pairing.title(self) -> Text { "{@role.title} on {@surface.title.lower_ascii()}" }
 
 pub fn measure(theme: Theme, role: Role, surface: Role) -> Pairing {

@@ -7,6 +7,9 @@ pub const darkest = 200
 // A place on a ramp. The steps are fine, so a role that has to move goes no further than it needs.
 pub type Level = Int where 0 <= it <= darkest
 
+// The levels that stand for a ramp when it's shown as swatches: 50, each hundred, and 950.
+pub const stops: List<Level> = [10, 20, 40, 60, 80, 100, 120, 140, 160, 180, 190]
+
 // From the coolest gray, through a neutral one at 0, to the warmest.
 pub type Warmth = Int where -100 <= it <= 100
 

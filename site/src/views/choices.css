@@ -51,6 +51,7 @@ input::-webkit-slider-thumb {
   border: 2px solid #222;
   border-radius: 50%;
   background: #fff;
+  box-shadow: none;
 }
 
 input::-moz-range-thumb { border: 2px solid #222; border-radius: 50%; background: #fff }

@@ -19,3 +19,14 @@ pub fn shows_design(tab: BrowserTab, design: Design) -> Bool {
     Role.all.all(role => is_drawn(tab, mode, role, theme.color(role)))
   })
 }
+
+pub fn inspect(tab: BrowserTab, mode: Mode, role: Role) {
+  tab.type(css("#inspector select"), role.title)
+  tab.click("In {mode.name}")
+}
+
+pub fn pin(tab: BrowserTab, mode: Mode, role: Role, color: Str) {
+  inspect(tab, mode, role)
+  tab.type("Role color", color)
+  tab.press("enter")
+}

@@ -14,6 +14,7 @@
 
 .edge {
   position: relative;
+  background: currentColor;
   border-style: solid;
   border-width: var(--edge-width, 1px);
   border-radius: var(--corner, 0.55em);
@@ -58,4 +59,19 @@
   position: absolute;
   top: -11px;
   right: -4px;
+}
+
+.part { cursor: pointer; outline-offset: 1px }
+.part[data-surface] { outline-offset: -2px }
+
+/* Only the innermost part under the pointer is outlined, since that's the one a click selects. */
+@media (hover: hover) {
+  .part:hover:not(:has(.part:hover), .failing) { outline: 2px solid #2b8cff }
+}
+
+/* The selected parts light up for just a moment, so that nothing is in the way of judging them. */
+.selected:not(.failing) { outline: 2px solid transparent; animation: point-out 2s }
+
+@keyframes point-out {
+  0%, 60% { outline-color: #2b8cff }
 }

@@ -2,12 +2,21 @@
 // a mark also measures it, and flags it if it fails.
 import icons { Icon }
 import ../contrast
+import ../design { Mode }
 import ../pairings { Pairing, measure }
 import ../roles { Role }
+import ../selection
 import ../theme { Theme }
 
 pub view Surface(theme: Theme, fill: Role, children: view(), ...div) {
-  <div data-surface={fill.name} style.background-color="{theme.color(fill).css()}" ...>
+  <div
+    class="part"
+    data-surface={fill.name}
+    style.background-color="{theme.color(fill).css()}"
+    class.selected={selection.is_selected(theme.mode, fill)}
+    on.click={select(event, theme.mode, fill)}
+    ...
+  >
     children()
   </div>
 }
@@ -17,11 +26,13 @@ pub view Words(theme: Theme, ink: Role, over: Role, children: view(), ...span) {
   live pairing = measure(theme, ink, over)
 
   <span
-    class="words"
+    class="part words"
     class.failing={not @pairing.passes()}
     data-ink={ink.name}
     data-over={over.name}
     style.color="{@pairing.color.css()}"
+    class.selected={selection.is_selected(theme.mode, ink)}
+    on.click={select(event, theme.mode, ink)}
     ...
   >
     children()
@@ -37,11 +48,13 @@ pub view Edge(theme: Theme, ink: Role, over: Role, inside: Role? = none, childre
   }
 
   <div
-    class="edge"
+    class="part edge"
     data-ink={ink.name}
     data-over={over.name}
     data-inside={inside?.name}
-    style.border-color="{@weakest.color.css()}"
+    style.color="{@weakest.color.css()}"
+    class.selected={selection.is_selected(theme.mode, ink)}
+    on.click={select(event, theme.mode, ink)}
     ...
   >
     children()
@@ -52,10 +65,22 @@ pub view Edge(theme: Theme, ink: Role, over: Role, inside: Role? = none, childre
 pub view Bars(theme: Theme, over: Role, percents: [Int]) {
   live pairing = measure(theme, :chart, over)
 
-  <div class="bars" data-ink="chart" data-over={over.name} style.color="{@pairing.color.css()}">
+  <div
+    class="part bars"
+    data-ink="chart"
+    data-over={over.name}
+    style.color="{@pairing.color.css()}"
+    class.selected={selection.is_selected(theme.mode, :chart)}
+    on.click={select(event, theme.mode, :chart)}
+  >
     for day, percent in percents key day { <i style.height="{percent}%"></i> }
     <Flag pairing={@pairing}/>
   </div>
+}
+
+fn select(click: PointerEvent, mode: Mode, role: Role) {
+  click.stop_propagation()
+  selection.select(mode, role)
 }
 
 view Flag(pairing: Pairing) {

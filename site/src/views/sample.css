@@ -45,7 +45,7 @@
 .run { display: flex; flex-wrap: wrap; align-items: center; gap: 0.1em 0.5em }
 .large { font-size: 1.6em; font-weight: 700; line-height: 1.15; letter-spacing: -0.02em }
 .strong { font-weight: 600 }
-.underlined { text-decoration: underline; text-underline-offset: 0.15em }
+u { text-underline-offset: 0.15em }
 .item, .pill, .control { display: flex }
 .frame { --corner: 0.8em }
 .focused { --edge-width: 2px; margin: -1px }

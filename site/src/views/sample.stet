@@ -57,7 +57,7 @@ view Heading(theme: Theme) {
       <Words theme={theme} ink={:text} over={:page} class="large">"Good morning"</Words>
       <div class="run">
         <Words theme={theme} ink={:muted_text} over={:page}>"Three orders are open."</Words>
-        <Words theme={theme} ink={:link} over={:page} class="underlined">"See all"</Words>
+        <Words theme={theme} ink={:link} over={:page}><u>"See all"</u></Words>
       </div>
     </div>
     <Button theme={theme} over={:page} state={:resting} label="New order"/>
@@ -101,7 +101,7 @@ view Orders(theme: Theme) {
 
 view Order(theme: Theme, fill: Role, number: Int, customer: Str, due: Str, stage: Stage) {
   <Surface theme={theme} fill={fill} class="order">
-    <Words theme={theme} ink={:link} over={fill} class="underlined">"#{number}"</Words>
+    <Words theme={theme} ink={:link} over={fill}><u>"#{number}"</u></Words>
     <Words theme={theme} ink={:card_text} over={fill}>{customer}</Words>
     <Words theme={theme} ink={:card_muted_text} over={fill}>{due}</Words>
     <Surface theme={theme} fill={stage.fill} class="pill">

@@ -1,0 +1,20 @@
+// The role that the inspector shows.
+import ./design { Mode }
+import ./roles { Role }
+import ./studio
+
+pub var mode = Mode.light
+pub var role = Role.sidebar
+
+// This is false until someone picks a role, and again once they close the inspector on a phone.
+pub var is_active = false
+
+pub live theme = if @mode == :light { studio.light } else { studio.dark }
+
+pub fn select(mode: Mode, role: Role) { (@mode, @role, @is_active) = (mode, role, true) }
+
+pub fn close() { @is_active = false }
+
+pub fn is_selected(mode: Mode, role: Role) -> Bool {
+  @is_active and @mode == mode and @role == role
+}

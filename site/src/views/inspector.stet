@@ -1,0 +1,114 @@
+// The selected role: its color, its pin, and each pairing that it's part of.
+import icons { Icon }
+import ../design { Mode }
+import ../families { Family }
+import ../origins
+import ../pairings
+import ../ramp { shade_number, stops }
+import ../rgb { Rgb }
+import ../roles { Group, Role }
+import ../selection
+import ../studio
+import ./color_field { ColorField }
+import ./preview { ModeIcon }
+import ./specimen { Score, Specimen }
+
+pub view Inspector() {
+  <aside id="inspector" tabindex="-1" aria-label="Inspector" class.open={selection.is_active}>
+    <header>
+      <RoleSelect/>
+      <button class="ghost icon close" aria-label="Close" on.click={selection.close()}>
+        <Icon name={icons.x}/>
+      </button>
+    </header>
+    <div class="segmented" role="group" aria-label="Theme">
+      for mode in Mode.all {
+        <button
+          class="small"
+          aria-pressed={mode == selection.mode}
+          on.click={selection.select(mode, selection.role)}
+        >
+          <ModeIcon mode={mode}/>
+          "In {mode.name}"
+        </button>
+      }
+    </div>
+    <PinEditor key={(selection.mode, selection.role)}/>
+    <Neighbors/>
+  </aside>
+}
+
+view RoleSelect() {
+  <select
+    aria-label="Role"
+    value={selection.role}
+    on.change={selection.select(selection.mode, value)}
+  >
+    for group in Group.all {
+      <optgroup label={group.title}>
+        for role in Role.all if role.group == group {
+          <option value={role.name}>{role.title}</option>
+        }
+      </optgroup>
+    }
+  </select>
+}
+
+view PinEditor() {
+  live color = selection.theme.color(selection.role)
+  live is_pinned = selection.theme.is_pinned(selection.role)
+
+  <div class="editor">
+    <ColorField label="Role color" color={@color} on.pick={pin(value)}/>
+    // These aren't one toggle, since leaving the field pins the role just before the click lands.
+    <div class="segmented" role="group" aria-label="Pinning">
+      <button class="small" aria-pressed={not @is_pinned} on.click={pin(none)}>"Auto"</button>
+      <button class="small" aria-pressed={@is_pinned} on.click={pin(@color)}>
+        <Icon name={icons.pin}/>"Pin"
+      </button>
+    </div>
+  </div>
+  <div class="shades"><Shades family={:brand}/><Shades family={:gray}/></div>
+  <p class="origin muted">{origins.explanation(selection.theme, selection.role)}</p>
+}
+
+view Shades(family: Family) {
+  for level in stops {
+    label = "Pin to {family.name} {shade_number(level)}"
+    color = studio.ramps.get(family).shades[level]
+    <button
+      class="plain"
+      aria-label={label}
+      data-tip={label}
+      style.background-color="{color.css()}"
+      on.click={pin(color)}
+    ></button>
+  }
+}
+
+fn pin(color: Rgb?) { studio.set_pin(selection.mode, selection.role, color) }
+
+view Neighbors() {
+  live is_surface = selection.role.kind == :surface
+
+  if selection.role.kind == :divider {
+    <p class="muted">"This only separates things, so it isn't checked."</p>
+    return
+  }
+
+  <section>
+    <h3>
+      if @is_surface { "What sits on it" } else { "What it sits on" }
+    </h3>
+    for pairing in pairings.all(selection.theme)
+        if pairing.involves(selection.role)
+        key (pairing.role, pairing.surface) {
+      other = if @is_surface { pairing.role } else { pairing.surface }
+      <button class="plain neighbor" on.click={selection.select(selection.mode, other)}>
+        <Specimen pairing={pairing}/>
+        <span class="name">" {other.title} "</span>
+        <Score pairing={pairing}/>
+      </button>
+    }
+  </section>
+}
