@@ -4,3 +4,12 @@
 @palette { color: #404040; gray: neutral; buttons: ink }
 
 :root { --font-size: 14px; --mono: ui-monospace, "SF Mono", Menlo, Consolas, "Liberation Mono", monospace }
+
+.chip-of-color {
+  display: inline-block;
+  flex: none;
+  width: 1.25em;
+  height: 1.25em;
+  border-radius: 0.3em;
+  box-shadow: inset 0 0 0 1px #8885;
+}

@@ -9,6 +9,7 @@ import ../rgb { Rgb }
 import ../roles { Group, Role }
 import ../selection
 import ../studio
+import ./advice { Advice }
 import ./color_field { ColorField }
 import ./preview { ModeIcon }
 import ./specimen { Score, Specimen }
@@ -34,6 +35,7 @@ pub view Inspector() {
       }
     </div>
     <PinEditor key={(selection.mode, selection.role)}/>
+    <Advice/>
     <Neighbors/>
   </aside>
 }

@@ -13,7 +13,14 @@ header, h2, .verdict {
 }
 
 header { justify-content: space-between; padding-inline: 4px }
-.verdict { font-weight: 500 }
+.verdict { height: 24px; min-height: 0; font-weight: 500 }
+
+.failing {
+  padding: 0 10px 0 6px;
+  border-radius: 12px;
+  background: var(--destructive-fill);
+  color: var(--destructive-foreground);
+}
 
 .window {
   container-type: inline-size;

@@ -2,22 +2,23 @@
 import icons { Icon }
 import ../design { Mode }
 import ../pairings
+import ../selection
 import ../theme { Theme }
 import ./sample { Sample }
 
 pub view Preview(theme: Theme) {
   live total = pairings.all(theme).size
-  live failing = pairings.failures(theme).size
+  live failures = pairings.failures(theme)
 
   <section class="preview" data-mode={theme.mode.name} aria-label="{theme.mode.title} theme">
     <header>
       <h2><ModeIcon mode={theme.mode}/>{theme.mode.title}</h2>
-      if @failing == 0 {
-        <p class="verdict success"><Icon name={icons.check}/>"All {@total} pairings pass"</p>
+      if @failures.first() is some(first) {
+        <button class="plain verdict failing" on.click={selection.select(theme.mode, first.role)}>
+          <Icon name={icons.x}/>"{@failures.size} of {@total} pairings failing"
+        </button>
       } else {
-        <p class="verdict danger">
-          <Icon name={icons.x}/>"{@failing} of {@total} pairings failing"
-        </p>
+        <p class="verdict success"><Icon name={icons.check}/>"All {@total} pairings pass"</p>
       }
     </header>
     <div class="window"><Sample theme={theme}/></div>

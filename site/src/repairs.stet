@@ -1,0 +1,37 @@
+// Finds the pin behind a failure, and a color that it could have instead. These only advise, since
+// nobody but the designer may move a pin.
+import ./pairings { failures }
+import ./ramp { darkest }
+import ./rgb { Rgb }
+import ./roles { Role }
+import ./theme { Theme }
+
+// The pin whose removal would leave the fewest failures, if that's fewer than there are now.
+pub fn costliest_pin(theme: Theme) -> Role? {
+  if failures(theme).is_empty() { return none }
+  costs = Role.all.map(role => (role, cost_of(theme, role)))
+  (role, cost) = try costs.max_by(pair => pair.1)
+  if cost > 0 { role } else { none }
+}
+
+// How many more pairings fail because this role is pinned.
+pub fn cost_of(theme: Theme, role: Role) -> Int {
+  failing = failures(theme).size
+  if failing == 0 or not theme.is_pinned(role) { return 0 }
+  max(failing - failures_with(theme, role, none), 0)
+}
+
+// The nearest lighter or darker shade of a pin that does as well as having no pin there.
+pub fn better_pin(theme: Theme, role: Role) -> Rgb? {
+  goal = failures_with(theme, role, none)
+  pin = theme.swatch(role)
+  levels = List.filled_by(darkest + 1, level => level).sorted_by(level => (level - pin.level).abs())
+  shades = levels.map(level => pin.wish.ramp.shades[level])
+  shades.first_where(shade => failures_with(theme, role, shade) <= goal)
+}
+
+fn failures_with(theme: Theme, role: Role, pin: Rgb?) -> Int {
+  var design = copy theme.design
+  design.set_pin(theme.mode, role, pin)
+  failures(Theme(design, theme.mode)).size
+}
