@@ -3,6 +3,7 @@ import ./studio
 import ./views/choices { Choices }
 import ./views/inspector { Inspector }
 import ./views/preview { Preview }
+import ./views/results { Results }
 
 view Page() {
   <div class="studio">
@@ -19,6 +20,7 @@ view Page() {
         <Preview theme={studio.dark}/>
       </div>
       <div class="beside"><Inspector/></div>
+      <Results/>
     </main>
     <tooltips.Tooltips/>
   </div>

@@ -9,7 +9,7 @@ pub var role = Role.sidebar
 // This is false until someone picks a role, and again once they close the inspector on a phone.
 pub var is_active = false
 
-pub live theme = if @mode == :light { studio.light } else { studio.dark }
+pub live theme = studio.theme_for(@mode)
 
 pub fn select(mode: Mode, role: Role) { (@mode, @role, @is_active) = (mode, role, true) }
 

@@ -12,6 +12,10 @@ pub live ramps = Ramps(@current.brand, @current.warmth)
 pub live light = Theme(@current, :light)
 pub live dark = Theme(@current, :dark)
 
+pub fn theme_for(mode: Mode) -> Theme {
+  if mode == :light { @light } else { @dark }
+}
+
 pub fn set_brand(brand: Rgb) { @current.brand = brand }
 
 pub fn set_warmth(warmth: Warmth) { @current.warmth = warmth }

@@ -1,0 +1,52 @@
+// Every role by its exported name, with its color in each theme.
+import fields
+import icons { Icon }
+import extra/data_table
+import ../origins
+import ../roles { Role }
+import ../selection
+import ../studio
+import ../theme { Theme }
+
+data ColorRow { role: Role, name: Text, group: Text }
+pub ColorRow is fields.Fields
+
+const rows = Role.all.map(role => ColorRow { role, name: role.token(), group: role.group.title })
+
+pub view ColorTable() {
+  live columns = [
+    data_table.column("name", "Name"),
+    data_table.column("group", "Group", filter: true, cell_class: "wide-only"),
+    data_table.column("light", "Light", has_data: false),
+    data_table.column("dark", "Dark", has_data: false),
+  ]
+  live table = data_table.table(rows, row => row.name, @columns, is_paged: false)
+
+  <data_table.Toolbar table={@table}/>
+  <data_table.Table table={@table} label="Colors">
+    view cell(row, field) {
+      match field {
+        "name" => <span class="code">{row.name}</span>
+        "light" => <ColorCell theme={studio.light} role={row.role}/>
+        "dark" => <ColorCell theme={studio.dark} role={row.role}/>
+        else => <span class="muted">{row.group}</span>
+      }
+    }
+  </data_table.Table>
+}
+
+view ColorCell(theme: Theme, role: Role) {
+  <button
+    class="plain"
+    data-mode={theme.mode.name}
+    aria-pressed={selection.is_selected(theme.mode, role)}
+    on.click={selection.select(theme.mode, role)}
+  >
+    <i class="chip-of-color" style.background-color="{theme.color(role).css()}"></i>
+    <span class="code">"{theme.color(role).hex()} "</span>
+    <small class.muted={not theme.is_pinned(role)}>
+      if theme.is_pinned(role) { <Icon name={icons.pin}/> }
+      {origins.origin(theme, role)}
+    </small>
+  </button>
+}

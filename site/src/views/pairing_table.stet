@@ -1,0 +1,78 @@
+// Every checked pairing in both themes. The failures come first.
+import fields
+import extra/data_table
+import ../contrast
+import ../design { Mode }
+import ../pairings { Pairing }
+import ../roles { Role }
+import ../selection
+import ../studio
+import ./specimen { Specimen }
+
+data PairingRow {
+  mode: Mode,
+  role: Role,
+  surface: Role,
+  title: Text,
+  ratio: Int,
+  needed: Int,
+  verdict: Text,
+}
+
+pub PairingRow is fields.Fields
+
+fn row_for(pairing: Pairing) -> PairingRow {
+  PairingRow {
+    mode: pairing.mode,
+    role: pairing.role,
+    surface: pairing.surface,
+    title: pairing.title(),
+    ratio: pairing.ratio(),
+    needed: pairing.needed,
+    verdict: if pairing.passes() { "Passes" } else { "Fails" },
+  }
+}
+
+pub view PairingTable() {
+  live rows = (pairings.all(studio.light) + pairings.all(studio.dark)).map(row_for)
+  live columns = [
+    data_table.column("title", "Pairing"),
+    data_table.column("mode", "Theme", filter: true),
+    data_table.column("ratio", "Contrast"),
+    data_table.column("needed", "Needs"),
+    data_table.column("verdict", "Result", filter: true, cell_class: "card-top"),
+  ]
+  live table = data_table.table(
+    @rows,
+    row => "{row.mode.name} {row.title}",
+    @columns,
+    default_sort: "verdict",
+    is_paged: false,
+  )
+
+  <data_table.Toolbar table={@table}/>
+  <data_table.Table table={@table} label="Pairings" cell={PairingCell}/>
+  <p class="muted">
+    "These are WCAG 2 ratios of the exported hex colors, rounded down. Edges and shapes need 3."
+  </p>
+}
+
+view PairingCell(row: PairingRow, field: Text) {
+  pairing = pairings.measure(studio.theme_for(row.mode), row.role, row.surface)
+
+  match field {
+    "title" => <button class="plain row" on.click={selection.select(row.mode, row.role)}>
+      <Specimen pairing={pairing}/>" {row.title}"
+    </button>
+    "mode" => "{row.mode.title}"
+    "ratio" => "{contrast.measured_text(pairing.ratio())}"
+    "needed" => "{contrast.target_text(pairing.needed)}"
+    else => <span
+      class="badge"
+      class.success={pairing.passes()}
+      class.danger={not pairing.passes()}
+    >
+      {row.verdict}
+    </span>
+  }
+}
