@@ -2,14 +2,16 @@
 import widgets/tabs
 import ./color_table { ColorTable }
 import ./pairing_table { PairingTable }
+import ./ramp_chart { RampChart }
 
 table Tab  | title: Str {
+  ramps    | "Ramps"
   colors   | "Colors"
   pairings | "Pairings"
 }
 
 pub view Results() {
-  var shown = Tab.colors
+  var shown = Tab.ramps
 
   <section aria-label="Results">
     <tabs.Tabs
@@ -21,8 +23,9 @@ pub view Results() {
     >
       view label(tab) { {tab.title} }
     </tabs.Tabs>
-    <tabs.Panel id="results" class="stack">
+    <tabs.Panel id="results" class="panel stack">
       match @shown {
+        :ramps => <RampChart/>
         :colors => <ColorTable/>
         :pairings => <PairingTable/>
       }
