@@ -11,7 +11,8 @@ import ./swatch { Swatch, Wish }
 // Each pair of numbers is for a role on a light surface, and then on a dark one.
 type Recipe =
   | shade(Family, Level, Level)
-  | offset(Role, Int, Int)    // So many levels darker than another role.
+  | offset(Role, Int, Int)  // So many levels darker than another role.
+  | highlight(Family, Role, Int, Int)  // The same, but in a color of its own.
   | like(Role, Level, Level)  // A shade of another role's ramp, or that role's pin if it suits.
   | brand_fill
   | button_state(Int)  // So many levels from the button.
@@ -22,13 +23,13 @@ table recipe(role: Role) -> Recipe {
   :muted_text          => :shade(:gray, 112, 74)
   :card                => :offset(:page, -6, -10)
   :table_header        => :offset(:card, 7, -7)
-  :selected_row        => :shade(:brand, 13, 157)
+  :selected_row        => :highlight(:brand, :card, 12, -13)
   :border              => :offset(:card, 24, -19)
   :card_text           => :like(:text, 178, 12)
   :card_muted_text     => :like(:muted_text, 112, 74)
   :sidebar             => :offset(:page, 8, 5)
   :sidebar_text        => :like(:text, 140, 54)
-  :current_item        => :shade(:brand, 32, 152)
+  :current_item        => :highlight(:brand, :sidebar, 17, -32)
   :current_item_text   => :shade(:brand, 156, 22)
   :button              => :brand_fill
   :button_text         => :shade(:brand, 186, 0)
@@ -41,11 +42,11 @@ table recipe(role: Role) -> Recipe {
   :field_edge          => :shade(:gray, 76, 124)
   :field_text          => :like(:text, 178, 12)
   :placeholder         => :like(:muted_text, 92, 96)
-  :success             => :shade(:green, 16, 154)
+  :success             => :highlight(:green, :card, 17, -20)
   :success_text        => :shade(:green, 120, 52)
-  :warning             => :shade(:amber, 15, 152)
+  :warning             => :highlight(:amber, :card, 19, -22)
   :warning_text        => :shade(:amber, 118, 44)
-  :danger              => :shade(:red, 16, 156)
+  :danger              => :highlight(:red, :card, 17, -18)
   :danger_text         => :shade(:red, 108, 58)
   :link                => :shade(:brand, 106, 58)
   :focus_ring          => :shade(:brand, 90, 68)
@@ -57,14 +58,16 @@ pub fn wish_for(role: Role, ground: Mode, brand: Rgb, ramps: Ramps, settled: [Sw
   claim role == :button or result.tone == ground
 
   match recipe(role) {
-    :shade(family, on_light, on_dark) => {
-      level = if ground == :light { on_light } else { on_dark }
-      Wish { source: :family(family), ramp: ramps.get(family), level, tone: ground }
-    }
+    :shade(family, on_light, on_dark) =>
+      on_ramp(ramps, family, if ground == :light { on_light } else { on_dark }, ground)
     :offset(other, on_light, on_dark) => {
       leader = settled[Int(other)]
       level = leader.level + if ground == :light { on_light } else { on_dark }
       Wish { ..leader.wish, level: level.clamp(0, darkest), tone: ground }
+    }
+    :highlight(family, other, on_light, on_dark) => {
+      level = settled[Int(other)].level + if ground == :light { on_light } else { on_dark }
+      on_ramp(ramps, family, level.clamp(0, darkest), ground)
     }
     :like(other, on_light, on_dark) => {
       leader = settled[Int(other)]
@@ -73,13 +76,17 @@ pub fn wish_for(role: Role, ground: Mode, brand: Rgb, ramps: Ramps, settled: [Sw
     }
     :brand_fill => {
       (level, tone) = brand_fill(brand, ground)
-      Wish { source: :family(:brand), ramp: ramps.get(:brand), level, tone }
+      on_ramp(ramps, :brand, level, tone)
     }
     :button_state(distance) => {
       button = settled[Int(Role.button)]
       Wish { ..button.wish, level: button_state(button.level, ground, distance), tone: ground }
     }
   }
+}
+
+fn on_ramp(ramps: Ramps, family: Family, level: Level, tone: Mode) -> Wish {
+  Wish { source: :family(family), ramp: ramps.get(family), level, tone }
 }
 
 // On a light page a button is the brand's own color, with a white label unless that would darken
@@ -90,9 +97,10 @@ fn brand_fill(brand: Rgb, ground: Mode) -> (Level, Mode) {
   (level, if contrast.ratio(brand, white) >= 300 { :dark } else { :light })
 }
 
-// A button that's pressed moves away from its label's color, unless the ramp ends too soon there.
+// A button that's pressed moves away from its label's color, unless it would fade into white or
+// black.
 fn button_state(button: Level, tone: Mode, distance: Int) -> Level {
-  room = 30
+  room = 46
   goes_darker = if tone == :dark { button <= darkest - room } else { button < room }
   (button + if goes_darker { distance } else { -distance }).clamp(0, darkest)
 }

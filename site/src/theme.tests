@@ -56,3 +56,11 @@ test "pinned text carries over to cards, and leaves the page alone" {
   expect theme.color(:card_text) == Rgb(0x442200)
   expect theme.color(:page) == Theme(Design {}, :light).color(:page)
 }
+
+test "the current item still shows on a sidebar that's pinned to that item's own color" {
+  mode = each(Mode.light, Mode.dark)
+  var design = Design {}
+  design.set_pin(mode, :sidebar, Theme(design, mode).color(:current_item))
+  theme = Theme(design, mode)
+  expect contrast.ratio(theme.color(:current_item), theme.color(:sidebar)) > 120
+}

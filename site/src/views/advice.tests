@@ -31,7 +31,7 @@ test "a theme's verdict leads to a failure, and that leads to its pin" {
   tab = open_tab("/")
   pin(tab, :dark, :card, "#ccc")
   tab.click("In light")
-  tab.click("2 of 29 pairings failing")
+  tab.click("3 of 29 pairings failing")
   expect tab.value(css("#inspector select")) == "link"
   tab.click("Go to that pin")
   expect tab.value(css("#inspector select")) == "card" and tab.value("Role color") == "#cccccc"
