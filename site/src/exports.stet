@@ -1,0 +1,83 @@
+// Writes a report as a file.
+import json
+import ./design { Mode }
+import ./report { CheckedPairing, NamedColor, Report }
+
+pub table Format | title: Str | file_name: Str {
+  css            | "CSS"      | "theme.css"
+  json           | "JSON"     | "theme.json"
+  markdown       | "Markdown" | "theme.md"
+}
+
+pub fn write(report: Report, format: Format) -> Text {
+  match format {
+    :css => stylesheet(report)
+    :json => json.pretty(json.encode(report)) + "\n"
+    :markdown => document(report)
+  }
+}
+
+fn stylesheet(report: Report) -> Text {
+  var text = "/* {summary(report)}\n"
+  text += `   The theme follows the device, unless <html> has data-theme="light" or "dark". */`
+    + "\n\n"
+  text += rule(":root", report, :light) + "\n"
+  text += rule(`:root[data-theme="dark"]`, report, :dark) + "\n"
+  text += "@media (prefers-color-scheme: dark) \{\n"
+  text += rule(`:root:not([data-theme="light"])`, report, :dark, indent: "  ") + "}\n"
+  for mode in Mode.all { text += pairings_comment(report, mode) }
+  text
+}
+
+fn rule(selector: Str, report: Report, mode: Mode, indent: Str = "") -> Text {
+  var text = "{indent}{selector} \{\n{indent}  color-scheme: {mode.name};\n"
+  for color in report.theme(mode).colors {
+    note = if color.pinned { " /* pinned */" } else { "" }
+    text += "{indent}  --{color.name}: {color.hex};{note}\n"
+  }
+
+  text + "{indent}}\n"
+}
+
+fn pairings_comment(report: Report, mode: Mode) -> Text {
+  var text = "\n/* Pairings in the {mode.name} theme\n"
+  for pairing in report.theme(mode).pairings {
+    title = "{pairing.color} on {pairing.background}".pad_end(40)
+    ratio = "{pairing.ratio}".pad_start(5)
+    text += "   {title} {ratio}  needs {pairing.needs}  {verdict(pairing)}\n"
+  }
+
+  text + "*/\n"
+}
+
+fn document(report: Report) -> Text {
+  var text = "# Theme\n\n{summary(report)}\n\n## Colors\n\n| Name | Light | Dark |\n|-|-|-|\n"
+  for at, light in report.light.colors {
+    text += "| {light.name} | {color_cell(light)} | {color_cell(report.dark.colors[at])} |\n"
+  }
+
+  for mode in Mode.all { text += pairings_table(report, mode) }
+  text
+}
+
+fn pairings_table(report: Report, mode: Mode) -> Text {
+  var text = "\n## Pairings in the {mode.name} theme\n\n"
+  text += "| Color | On | Contrast | Needs | Result |\n|-|-|-:|-:|-|\n"
+  for row in report.theme(mode).pairings {
+    text += "| {row.color} | {row.background} | {row.ratio} | {row.needs} | {verdict(row)} |\n"
+  }
+
+  text
+}
+
+fn color_cell(color: NamedColor) -> Text {
+  if color.pinned { "`{color.hex}` (pinned)" } else { "`{color.hex}`" }
+}
+
+fn summary(report: Report) -> Text {
+  "Made from the brand color {report.brand}, a warmth of {report.warmth} and a contrast target of {report.target}."
+}
+
+fn verdict(pairing: CheckedPairing) -> Str {
+  if pairing.passes { "passes" } else { "FAILS" }
+}
