@@ -1,5 +1,6 @@
 // The only views that put a theme's colors on the sample application. Each one that draws a text or
-// a mark also measures it, and flags it if it fails.
+// a mark also measures it, and flags it if it fails. A click on a part is only a shortcut, since
+// the keyboard reaches every role through the inspector and the table of colors.
 import icons { Icon }
 import ../contrast
 import ../design { Mode }
@@ -11,6 +12,7 @@ import ../theme { Theme }
 pub view Surface(theme: Theme, fill: Role, children: view(), ...div) {
   <div
     class="part"
+    role="presentation"
     data-surface={fill.name}
     style.background-color="{theme.color(fill).css()}"
     class.selected={selection.is_selected(theme.mode, fill)}
@@ -27,6 +29,7 @@ pub view Words(theme: Theme, ink: Role, over: Role, children: view(), ...span) {
 
   <span
     class="part words"
+    role="presentation"
     class.failing={not @pairing.passes()}
     data-ink={ink.name}
     data-over={over.name}
@@ -49,6 +52,7 @@ pub view Edge(theme: Theme, ink: Role, over: Role, inside: Role? = none, childre
 
   <div
     class="part edge"
+    role="presentation"
     data-ink={ink.name}
     data-over={over.name}
     data-inside={inside?.name}
@@ -67,6 +71,7 @@ pub view Bars(theme: Theme, over: Role, percents: [Int]) {
 
   <div
     class="part bars"
+    role="presentation"
     data-ink="chart"
     data-over={over.name}
     style.color="{@pairing.color.css()}"
