@@ -4,17 +4,6 @@
   padding: 0 24px 48px;
 }
 
-.masthead {
-  display: flex;
-  flex-wrap: wrap;
-  align-items: center;
-  gap: 4px 12px;
-  padding-block: 14px;
-}
-
-h1 { margin: 0; font-size: 1.2rem; letter-spacing: -0.02em }
-.masthead p { margin: 0 }
-
 main { display: grid; grid-template-columns: minmax(0, 1fr) 312px; gap: 16px 20px }
 .top { grid-column: 1 / -1 }
 .beside { grid-area: 2 / 2 / span 2 }

@@ -2,17 +2,13 @@ import widgets/tooltips
 import ./studio
 import ./views/choices { Choices }
 import ./views/inspector { Inspector }
+import ./views/masthead { Masthead }
 import ./views/preview { Preview }
 import ./views/results { Results }
 
 view Page() {
   <div class="studio">
-    <header class="masthead">
-      <h1>"Light and Dark"</h1>
-      <p class="muted">
-        "Three choices make two readable themes. Click any part of one to pin its color."
-      </p>
-    </header>
+    <Masthead/>
     <main>
       <div class="top"><Choices/></div>
       <div class="previews">

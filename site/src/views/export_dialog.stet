@@ -1,0 +1,45 @@
+// Both themes as a file to copy or download.
+import browser
+import icons { Icon }
+import extra/code_view
+import widgets/dialog
+import ../exports { Format }
+import ../pairings
+import ../report { Report }
+import ../studio
+
+var format = Format.css
+
+pub view ExportDialog(on.close) {
+  live text = exports.write(Report(studio.current), @format)
+  live failing = pairings.failures(studio.light).size + pairings.failures(studio.dark).size
+
+  <dialog.Dialog class="export" aria-label="Export both themes" on.close={on.close()}>
+    <div class="stack">
+      <header class="row">
+        <h2>"Export both themes"</h2>
+        <button class="ghost icon end" aria-label="Close export" on.click={on.close()}>
+          <Icon name={icons.x}/>
+        </button>
+      </header>
+      <div class="row">
+        <div class="segmented" role="group" aria-label="Format">
+          for choice in Format.all {
+            <button aria-pressed={choice == @format} on.click={@format = choice}>
+              {choice.title}
+            </button>
+          }
+        </div>
+        <button class="primary end" on.click={Files.download(File([@text], @format.file_name))}>
+          <Icon name={icons.download}/>"Download"
+        </button>
+      </div>
+      if @failing > 0 {
+        <p class="alert danger">
+          "{@failing.with_noun("pairing fails", "pairings fail")}, and the file says so."
+        </p>
+      }
+      <code_view.Code text={@text} title={@format.file_name}/>
+    </div>
+  </dialog.Dialog>
+}
