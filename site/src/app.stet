@@ -1,3 +1,4 @@
+import widgets/shortcuts
 import widgets/tooltips
 import ./studio
 import ./views/choices { Choices }
@@ -6,8 +7,25 @@ import ./views/masthead { Masthead }
 import ./views/preview { Preview }
 import ./views/results { Results }
 
+type Command = undo | redo
+
+const commands = [
+  shortcuts.Command { id: Command.undo, label: "Undo", keys: "mod+z" },
+  shortcuts.Command { id: Command.redo, label: "Redo", keys: "mod+shift+z" },
+]
+
 view Page() {
-  <div class="studio">
+  var listener = shortcuts.Listener()
+
+  fn press(key: KeyEvent) {
+    match @listener.press(key, commands) {
+      some(:undo) => studio.undo_step()
+      some(:redo) => studio.redo_step()
+      none => {}
+    }
+  }
+
+  <div class="studio" on.keydown={press(event)}>
     <Masthead/>
     <main>
       <div class="top"><Choices/></div>

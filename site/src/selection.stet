@@ -2,6 +2,7 @@
 import ./design { Mode }
 import ./roles { Role }
 import ./studio
+import ./rgb
 
 pub var mode = Mode.light
 pub var role = Role.sidebar
@@ -12,6 +13,12 @@ pub var is_active = false
 pub live theme = studio.theme_for(@mode)
 
 pub fn select(mode: Mode, role: Role) { (@mode, @role, @is_active) = (mode, role, true) }
+
+// Pins the selected role, or frees it if `color` is none, as one step.
+pub fn pin(color: rgb.Rgb?) {
+  studio.set_pin(@mode, @role, color)
+  studio.end_step()
+}
 
 pub fn close() { @is_active = false }
 

@@ -1,4 +1,5 @@
 // The page's state: the design that's being worked on, and the themes that follow from it.
+import extra/undo
 import ./design { Design, Mode, Target }
 import ./families { Ramps }
 import ./ramp { Warmth }
@@ -7,6 +8,13 @@ import ./roles { Role }
 import ./theme { Theme }
 
 pub var current = Design {}
+
+// A slider or a picker changes `current` many times, and all of that is one step to undo.
+var before_step = @current
+var history = undo.History<Design>.new()
+
+pub live can_undo = @history.can_undo() or @current != @before_step
+pub live can_redo = @history.can_redo() and @current == @before_step
 
 pub live ramps = Ramps(@current.brand, @current.warmth)
 pub live light = Theme(@current, :light)
@@ -23,3 +31,28 @@ pub fn set_warmth(warmth: Warmth) { @current.warmth = warmth }
 pub fn set_target(target: Target) { @current.target = target }
 
 pub fn set_pin(mode: Mode, role: Role, color: Rgb?) { @current.set_pin(mode, role, color) }
+
+// Makes the changes since the last call into one step, if they came to anything.
+pub fn end_step() {
+  if @current == @before_step { return }
+  @history.record(@before_step)
+  @before_step = @current
+}
+
+pub fn replace_design(design: Design) {
+  end_step()
+  @current = design
+  end_step()
+}
+
+pub fn undo_step() {
+  end_step()
+  @history.undo(edit @current)
+  @before_step = @current
+}
+
+pub fn redo_step() {
+  end_step()
+  @history.redo(edit @current)
+  @before_step = @current
+}

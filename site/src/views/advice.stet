@@ -39,10 +39,7 @@ view Offer() {
 
   match @search {
     :under_way => <button class="small" disabled={true}>"Looking for a shade…"</button>
-    :found(color) => <button
-      class="small"
-      on.click={studio.set_pin(selection.mode, selection.role, color)}
-    >
+    :found(color) => <button class="small" on.click={selection.pin(color)}>
       <i class="chip-of-color" style.background-color="{color.css()}"></i>
       "Use {color.hex()} instead"
     </button>

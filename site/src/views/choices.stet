@@ -37,6 +37,7 @@ view BrandChoice() {
         label="Brand color"
         color={studio.current.brand}
         on.pick={studio.set_brand(value)}
+        on.finish={studio.end_step()}
       />
       <div class="starters">
         for starter in Starter.all {
@@ -46,7 +47,10 @@ view BrandChoice() {
             aria-pressed={starter.color == studio.current.brand}
             data-tip={starter.title}
             style.background-color="{starter.color.css()}"
-            on.click={studio.set_brand(starter.color)}
+            on.click={
+              studio.set_brand(starter.color)
+              studio.end_step()
+            }
           ></button>
         }
       </div>
@@ -68,6 +72,7 @@ view WarmthChoice() {
         step="5"
         value={studio.current.warmth}
         on.input={studio.set_warmth(value)}
+        on.change={studio.end_step()}
       />
     </div>
   </div>
@@ -88,13 +93,17 @@ view TargetChoice() {
         step="10"
         value={studio.current.target}
         on.input={studio.set_target(value)}
+        on.change={studio.end_step()}
       />
       <div class="segmented" role="group" aria-label="WCAG levels">
         for standard in Standard.all {
           <button
             class="small"
             aria-pressed={standard.target == studio.current.target}
-            on.click={studio.set_target(standard.target)}
+            on.click={
+              studio.set_target(standard.target)
+              studio.end_step()
+            }
           >
             {standard.title}
           </button>

@@ -1,7 +1,8 @@
 // A color to pick or to type. Text that isn't a color changes nothing, and stays to be corrected.
 import ../rgb { Rgb }
 
-pub view ColorField(label: Str, color: Rgb, on.pick: Rgb) {
+// `on.pick` comes again and again while the picker is open, and `on.finish` once at the end.
+pub view ColorField(label: Str, color: Rgb, on.pick: Rgb, on.finish) {
   var typed = color.hex()
   var is_refused = false
 
@@ -28,6 +29,7 @@ pub view ColorField(label: Str, color: Rgb, on.pick: Rgb) {
       aria-label="Pick {label.lower_ascii()}"
       value={color.hex()}
       on.input={accept(value)}
+      on.change={on.finish()}
     />
     <input
       class="code"
@@ -36,7 +38,10 @@ pub view ColorField(label: Str, color: Rgb, on.pick: Rgb) {
       autocomplete="off"
       spellcheck="false"
       value={edit @typed}
-      on.change={accept(value)}
+      on.change={
+        accept(value)
+        on.finish()
+      }
       on.keydown.escape={show_color()}
     />
     if @is_refused {

@@ -61,11 +61,18 @@ view PinEditor() {
   live is_pinned = selection.theme.is_pinned(selection.role)
 
   <div class="editor">
-    <ColorField label="Role color" color={@color} on.pick={pin(value)}/>
+    <ColorField
+      label="Role color"
+      color={@color}
+      on.pick={studio.set_pin(selection.mode, selection.role, value)}
+      on.finish={studio.end_step()}
+    />
     // These aren't one toggle, since leaving the field pins the role just before the click lands.
     <div class="segmented" role="group" aria-label="Pinning">
-      <button class="small" aria-pressed={not @is_pinned} on.click={pin(none)}>"Auto"</button>
-      <button class="small" aria-pressed={@is_pinned} on.click={pin(@color)}>
+      <button class="small" aria-pressed={not @is_pinned} on.click={selection.pin(none)}>
+        "Auto"
+      </button>
+      <button class="small" aria-pressed={@is_pinned} on.click={selection.pin(@color)}>
         <Icon name={icons.pin}/>"Pin"
       </button>
     </div>
@@ -83,12 +90,10 @@ view Shades(family: Family) {
       aria-label={label}
       data-tip={label}
       style.background-color="{color.css()}"
-      on.click={pin(color)}
+      on.click={selection.pin(color)}
     ></button>
   }
 }
-
-fn pin(color: Rgb?) { studio.set_pin(selection.mode, selection.role, color) }
 
 view Neighbors() {
   live is_surface = selection.role.kind == :surface

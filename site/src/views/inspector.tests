@@ -1,6 +1,6 @@
 import test_tabs { css, open_tab }
 import ../design { Design }
-import ./helpers { inspect, is_drawn, shows_design }
+import ./helpers { inspect, is_drawn, pin, shows_design }
 
 with test_tabs
 
@@ -14,7 +14,7 @@ test "a click in a preview selects the innermost part, in that theme" {
 
 test "a pin stays through every other choice, and Auto lets it go" {
   tab = open_tab("/")
-  helpers.pin(tab, :light, :sidebar, "#14213d")
+  pin(tab, :light, :sidebar, "#14213d")
   tab.click("Ember")
   tab.type("Warmth of gray", "100")
   tab.click("AAA")
@@ -48,11 +48,11 @@ test "a typed color goes to the role that it was typed for" {
 
 test "the inspector lists a role's pairings from either side" {
   tab = open_tab("/")
-  helpers.pin(tab, :light, :field_text, "black")
-  helpers.pin(tab, :light, :placeholder, "#777")
-  helpers.pin(tab, :light, :field_edge, "red")
-  helpers.pin(tab, :light, :focus_ring, "blue")
-  helpers.pin(tab, :light, :field, "white")
+  pin(tab, :light, :field_text, "black")
+  pin(tab, :light, :placeholder, "#777")
+  pin(tab, :light, :field_edge, "red")
+  pin(tab, :light, :focus_ring, "blue")
+  pin(tab, :light, :field, "white")
   expect tab.texts(css(".neighbor")) == [
     "Field edge 3.99 passes",
     "Aa Field text 21.00 passes",
@@ -65,8 +65,8 @@ test "the inspector lists a role's pairings from either side" {
 
 test "a failing text is flagged just where it fails" {
   tab = open_tab("/")
-  helpers.pin(tab, :light, :card, "white")
-  helpers.pin(tab, :light, :link, "#767676")
+  pin(tab, :light, :card, "white")
+  pin(tab, :light, :link, "#767676")
   expect tab.texts(css(".words:has(.flag)")).map(text => text.first_bytes(4)) == ["See ", "#413"]
   expect tab.texts(css(".verdict")) == ["2 of 29 pairings failing", "All 29 pairings pass"]
   tab.click("Large text")
@@ -77,7 +77,7 @@ test "every part that can fail can be flagged" {
   tab = open_tab("/")
   tab.type("Contrast target", "2100")
   for role in [Role.field_edge, :focus_ring, :button_edge, :chart, :card_muted_text] {
-    helpers.pin(tab, :light, role, "white")
+    pin(tab, :light, role, "white")
     parts = "[data-mode=light] [data-ink={role.name}]"
     expect tab.count(css("{parts} > .flag", text: "1.00")) == tab.count(css(parts))
   }
@@ -87,7 +87,7 @@ test "every part that can fail can be flagged" {
 
 test "an edge is flagged if it's lost against its own field alone" {
   tab = open_tab("/")
-  helpers.pin(tab, :light, :field_edge, "black")
-  helpers.pin(tab, :light, :field, "black")
+  pin(tab, :light, :field_edge, "black")
+  pin(tab, :light, :field, "black")
   expect tab.name_of(css(".flag")) == "Field edge on field fails: it has 1.00 and needs 3"
 }

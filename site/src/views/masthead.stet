@@ -1,10 +1,12 @@
 // The page's name, and the commands that act on the whole design.
 import icons { Icon }
+import ../design { Design }
 import ../studio
 import ./export_dialog { ExportDialog }
 
 pub view Masthead() {
   var is_exporting = false
+  live pin_count = studio.current.pins.size
 
   <header>
     <Logo/>
@@ -15,12 +17,42 @@ pub view Masthead() {
       </p>
     </hgroup>
     <div class="commands">
+      <button
+        class="ghost"
+        disabled={@pin_count == 0}
+        on.click={studio.replace_design(Design { ..studio.current, pins: Map() })}
+      >
+        <Icon name={icons.pin_off}/>
+        "Clear pins ({@pin_count})"
+      </button>
+      <IconButton
+        label="Start over"
+        icon={icons.eraser}
+        disabled={studio.current == Design {}}
+        on.click={studio.replace_design(Design {})}
+      />
+      <IconButton
+        label="Undo"
+        icon={icons.undo_2}
+        disabled={not studio.can_undo}
+        on.click={studio.undo_step()}
+      />
+      <IconButton
+        label="Redo"
+        icon={icons.redo_2}
+        disabled={not studio.can_redo}
+        on.click={studio.redo_step()}
+      />
       <button class="primary" on.click={@is_exporting = true}>
         <Icon name={icons.download}/>"Export"
       </button>
     </div>
   </header>
   if @is_exporting { <ExportDialog on.close={@is_exporting = false}/> }
+}
+
+view IconButton(label: Str, icon: icons.Drawing, ...button) {
+  <button class="ghost icon" aria-label={label} data-tip={label} ...><Icon name={icon}/></button>
 }
 
 // Its halves are the two themes' link colors.
