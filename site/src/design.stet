@@ -1,4 +1,5 @@
 // All that a designer chooses. Both themes are worked out from this alone.
+import json { Json }
 import ./contrast { Ratio }
 import ./ramp { Warmth }
 import ./rgb { Rgb, black, white }
@@ -21,6 +22,8 @@ pub data Design {
   target: Target = 450,
   pins: Map<(Mode, Role), Rgb> = Map(),
 }
+
+pub Design is Json
 
 pub fn Design.pinned(self, mode: Mode, role: Role) -> Rgb? { @pins.get((mode, role)) }
 

@@ -1,4 +1,5 @@
 // The page's state: the design that's being worked on, and the themes that follow from it.
+import storage
 import extra/undo
 import ./design { Design, Mode, Target }
 import ./families { Ramps }
@@ -7,7 +8,9 @@ import ./rgb { Rgb }
 import ./roles { Role }
 import ./theme { Theme }
 
-pub var current = Design {}
+live saved = storage.slot("design", Design {}, on.outside_change: follow_other_tab())
+
+pub var current = @saved.value
 
 // A slider or a picker changes `current` many times, and all of that is one step to undo.
 var before_step = @current
@@ -19,6 +22,18 @@ pub live can_redo = @history.can_redo() and @current == @before_step
 pub live ramps = Ramps(@current.brand, @current.warmth)
 pub live light = Theme(@current, :light)
 pub live dark = Theme(@current, :dark)
+
+task save {
+  restart on @current
+
+  if @current != @saved.value { @saved.set(@current) }
+}
+
+// The history goes too, or Undo here would erase what was done there.
+fn follow_other_tab() {
+  (@current, @before_step) = (@saved.value, @saved.value)
+  @history.clear()
+}
 
 pub fn theme_for(mode: Mode) -> Theme {
   if mode == :light { @light } else { @dark }

@@ -1,4 +1,4 @@
-import test_tabs { css, open_tab }
+import test_tabs { css, open_blank_tab, open_tab }
 import ./views/helpers { is_drawn, pin, shows_design }
 
 with test_tabs
@@ -46,4 +46,30 @@ test "clearing the pins keeps the choices, starting over doesn't, and both can b
   expect shows_design(tab, Design {})
   tab.double_click("Undo")
   expect is_drawn(tab, :light, :page, Rgb(0xfffff0)) and is_drawn(tab, :dark, :page, Rgb(0x000080))
+}
+
+test "a design outlasts a reload" {
+  tab = open_tab("/")
+  tab.click("Pine")
+  pin(tab, :dark, :card, "#203040")
+  tab.reload()
+  expect tab.value("Brand color") == "#0f766e" and is_drawn(tab, :dark, :card, Rgb(0x203040))
+}
+
+test "two tabs keep each other's pins" {
+  (first, second) = (open_tab("/"), open_tab("/"))
+  pin(first, :light, :page, "ivory")
+  pin(second, :dark, :page, "navy")
+  for tab in [first, second] { expect tab.is_visible("Clear pins (2)") }
+  expect first.is_disabled("Undo")
+}
+
+test "the page still works if what's saved is damaged, or nothing can be saved" {
+  tab = open_blank_tab()
+  tab.store(:local, "design", `{"target": 5}`)
+  tab.visit("/")
+  expect shows_design(tab, Design {})
+  tab.set_storage_full(true)
+  tab.click("AAA")
+  expect shows_design(tab, Design { target: 700 })
 }
