@@ -1,4 +1,6 @@
+import widgets/dialog
 import widgets/shortcuts
+import widgets/toasts
 import widgets/tooltips
 import ./studio
 import ./views/choices { Choices }
@@ -36,6 +38,8 @@ view Page() {
       <div class="beside"><Inspector/></div>
       <Results/>
     </main>
+    <dialog.ConfirmDialog/>
+    <toasts.ToastList/>
     <tooltips.Tooltips/>
   </div>
 }

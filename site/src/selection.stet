@@ -2,7 +2,7 @@
 import ./design { Mode }
 import ./roles { Role }
 import ./studio
-import ./rgb
+import ./rgb { Rgb }
 
 pub var mode = Mode.light
 pub var role = Role.sidebar
@@ -15,7 +15,7 @@ pub live theme = studio.theme_for(@mode)
 pub fn select(mode: Mode, role: Role) { (@mode, @role, @is_active) = (mode, role, true) }
 
 // Pins the selected role, or frees it if `color` is none, as one step.
-pub fn pin(color: rgb.Rgb?) {
+pub fn pin(color: Rgb?) {
   studio.set_pin(@mode, @role, color)
   studio.end_step()
 }

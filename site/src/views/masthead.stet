@@ -1,6 +1,7 @@
 // The page's name, and the commands that act on the whole design.
 import icons { Icon }
 import ../design { Design }
+import ../sharing
 import ../studio
 import ./export_dialog { ExportDialog }
 
@@ -43,6 +44,7 @@ pub view Masthead() {
         disabled={not studio.can_redo}
         on.click={studio.redo_step()}
       />
+      <button on.click={sharing.copy_link()}><Icon name={icons.link}/>"Copy link"</button>
       <button class="primary" on.click={@is_exporting = true}>
         <Icon name={icons.download}/>"Export"
       </button>

@@ -1,0 +1,34 @@
+import test_tabs { open_tab }
+import ./rgb { Rgb }
+import ./views/helpers { is_drawn, pin, shows_design }
+
+with test_tabs
+
+test "a copied link opens the design in another browser, and later work there outlasts a reload" {
+  mine = open_tab("/")
+  mine.click("Berry")
+  pin(mine, :dark, :card, "#203040")
+  mine.click("Copy link")
+  link = try mine.copied()
+
+  theirs = open_tab("/#{try link.cut('#').1}", browser: "friend")
+  expect theirs.value("Brand color") == "#c2256b"
+  theirs.click("Pine")
+  theirs.reload()
+  expect theirs.address() == "/" and theirs.value("Brand color") == "#0f766e"
+  expect is_drawn(theirs, :dark, :card, Rgb(0x203040))
+}
+
+test "a link asks before it replaces someone's work" {
+  (answer, brand) = each(("Keep mine", "#0f766e"), ("Open it", "#aa0000"))
+  open_tab("/").click("Pine")
+  tab = open_tab("/#warmth=0&target=700&brand=aa0000")
+  tab.click(answer)
+  expect tab.value("Brand color") == brand and tab.address() == "/"
+}
+
+test "a damaged link says so" {
+  tab = open_tab("/#warmth=0&target=700&brand=aa0")
+  expect tab.is_visible("That link is damaged, so nothing was changed.")
+  expect shows_design(tab, Design {})
+}
