@@ -5,7 +5,7 @@
 }
 
 main { display: grid; grid-template-columns: minmax(0, 1fr) 312px; gap: 16px 20px }
-.top { grid-column: 1 / -1 }
+.top { grid-column: 1 / -1; padding-top: 10px }
 .beside { grid-area: 2 / 2 / span 2 }
 
 .previews {
@@ -14,8 +14,15 @@ main { display: grid; grid-template-columns: minmax(0, 1fr) 312px; gap: 16px 20p
   gap: 16px;
 }
 
+/* Where there's room, the choices stay in reach while someone looks at the ramps or the tables. */
+@media (width >= 1120px) and (height >= 720px) {
+  main { --inspector-top: 118px }
+  .top { position: sticky; top: 0; z-index: 5; border-radius: 0 0 14px 14px; background: var(--background) }
+}
+
 @media (width < 1000px) {
-  .studio { padding: 0 14px 50dvh }
+  .studio { padding-inline: 14px }
+  .studio:has(:global(#inspector.open)) { padding-bottom: 50dvh }
   main { grid-template-columns: minmax(0, 1fr) }
   .beside { display: contents }
 }

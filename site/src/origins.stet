@@ -17,7 +17,9 @@ pub fn origin(theme: Theme, role: Role) -> Text {
 pub fn explanation(theme: Theme, role: Role) -> Text {
   if theme.is_pinned(role) { return "Pinned, so it never moves." }
   swatch = theme.swatch(role)
-  if swatch.level == swatch.wish.level { return "{origin(theme, role)}." }
+  if swatch.level == swatch.wish.level {
+    return "{origin(theme, role)}. Choose any color to pin it instead."
+  }
 
   move = if swatch.level > swatch.wish.level { "darkened" } else { "lightened" }
   reason = if role.kind == :surface { "to make room for its text" } else { "to stand out more" }

@@ -1,4 +1,5 @@
 // The role that the inspector shows.
+import browser
 import ./design { Mode }
 import ./roles { Role }
 import ./studio
@@ -13,6 +14,23 @@ pub var is_active = false
 pub live theme = studio.theme_for(@mode)
 
 pub fn select(mode: Mode, role: Role) { (@mode, @role, @is_active) = (mode, role, true) }
+
+// Selects a role from a list, and takes the keyboard to the inspector.
+pub fn open(mode: Mode, role: Role) {
+  select(mode, role)
+  Window.focus("inspector")
+}
+
+// Selects the innermost part of a preview under a click. In a narrow window the inspector covers
+// the lower half, so a part down there is scrolled up.
+pub fn select_clicked(click: PointerEvent, mode: Mode, role: Role) {
+  click.stop_propagation()
+  select(mode, role)
+  overshoot = click.client_y - 0.4 * F64(Window.size().1)
+  if overshoot > 0.0 and Window.matches_media("(max-width: 999px)") {
+    window.scroll_by(0.0, overshoot)
+  }
+}
 
 // Pins the selected role, or frees it if `color` is none, as one step.
 pub fn pin(color: Rgb?) {

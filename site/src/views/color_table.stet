@@ -15,8 +15,8 @@ const rows = Role.all.map(role => ColorRow { role, name: role.token(), group: ro
 
 pub view ColorTable() {
   live columns = [
-    data_table.column("name", "Name"),
-    data_table.column("group", "Group", filter: true, cell_class: "wide-only"),
+    data_table.column("name", "Name", width: 200),
+    data_table.column("group", "Group", filter: true, width: 110, cell_class: "wide-only"),
     data_table.column("light", "Light", has_data: false),
     data_table.column("dark", "Dark", has_data: false),
   ]
@@ -40,7 +40,7 @@ view ColorCell(theme: Theme, role: Role) {
     class="plain"
     data-mode={theme.mode.name}
     aria-pressed={selection.is_selected(theme.mode, role)}
-    on.click={selection.select(theme.mode, role)}
+    on.click={selection.open(theme.mode, role)}
   >
     <i class="chip-of-color" style.background-color="{theme.color(role).css()}"></i>
     <span class="code">"{theme.color(role).hex()} "</span>

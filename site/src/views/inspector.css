@@ -1,10 +1,10 @@
 aside {
   position: sticky;
-  top: 16px;
+  top: var(--inspector-top, 16px);
   display: grid;
   grid-auto-rows: max-content;
   gap: 12px;
-  max-height: calc(100dvh - 32px);
+  max-height: calc(100dvh - var(--inspector-top, 16px) - 16px);
   padding: 14px;
   overflow-y: auto;
   border: 1px solid var(--border);

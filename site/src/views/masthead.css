@@ -6,3 +6,8 @@ p { margin: 0; max-width: none }
 
 .logo { display: flex; gap: 2px; width: 38px; height: 38px; overflow: hidden; border-radius: 50%; rotate: 35deg }
 .logo i { flex: 1 }
+
+@media (width < 560px) {
+  .commands { flex: 1 1 100%; justify-content: space-between; gap: 2px }
+  .label { position: absolute; width: 1px; height: 1px; overflow: hidden; clip-path: inset(50%) }
+}

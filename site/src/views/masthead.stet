@@ -24,7 +24,7 @@ pub view Masthead() {
         on.click={studio.replace_design(Design { ..studio.current, pins: Map() })}
       >
         <Icon name={icons.pin_off}/>
-        "Clear pins ({@pin_count})"
+        <span class="label">"Clear pins ({@pin_count})"</span>
       </button>
       <IconButton
         label="Start over"

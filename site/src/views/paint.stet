@@ -3,7 +3,6 @@
 // the keyboard reaches every role through the inspector and the table of colors.
 import icons { Icon }
 import ../contrast
-import ../design { Mode }
 import ../pairings { Pairing, measure }
 import ../roles { Role }
 import ../selection
@@ -16,7 +15,7 @@ pub view Surface(theme: Theme, fill: Role, children: view(), ...div) {
     data-surface={fill.name}
     style.background-color="{theme.color(fill).css()}"
     class.selected={selection.is_selected(theme.mode, fill)}
-    on.click={select(event, theme.mode, fill)}
+    on.click={selection.select_clicked(event, theme.mode, fill)}
     ...
   >
     children()
@@ -35,7 +34,7 @@ pub view Words(theme: Theme, ink: Role, over: Role, children: view(), ...span) {
     data-over={over.name}
     style.color="{@pairing.color.css()}"
     class.selected={selection.is_selected(theme.mode, ink)}
-    on.click={select(event, theme.mode, ink)}
+    on.click={selection.select_clicked(event, theme.mode, ink)}
     ...
   >
     children()
@@ -58,7 +57,7 @@ pub view Edge(theme: Theme, ink: Role, over: Role, inside: Role? = none, childre
     data-inside={inside?.name}
     style.color="{@weakest.color.css()}"
     class.selected={selection.is_selected(theme.mode, ink)}
-    on.click={select(event, theme.mode, ink)}
+    on.click={selection.select_clicked(event, theme.mode, ink)}
     ...
   >
     children()
@@ -76,16 +75,11 @@ pub view Bars(theme: Theme, over: Role, percents: [Int]) {
     data-over={over.name}
     style.color="{@pairing.color.css()}"
     class.selected={selection.is_selected(theme.mode, :chart)}
-    on.click={select(event, theme.mode, :chart)}
+    on.click={selection.select_clicked(event, theme.mode, :chart)}
   >
     for day, percent in percents key day { <i style.height="{percent}%"></i> }
     <Flag pairing={@pairing}/>
   </div>
-}
-
-fn select(click: PointerEvent, mode: Mode, role: Role) {
-  click.stop_propagation()
-  selection.select(mode, role)
 }
 
 view Flag(pairing: Pairing) {

@@ -36,7 +36,7 @@ fn row_for(pairing: Pairing) -> PairingRow {
 pub view PairingTable() {
   live rows = (pairings.all(studio.light) + pairings.all(studio.dark)).map(row_for)
   live columns = [
-    data_table.column("title", "Pairing"),
+    data_table.column("title", "Pairing", width: 310),
     data_table.column("mode", "Theme", filter: true),
     data_table.column("ratio", "Contrast"),
     data_table.column("needed", "Needs"),
@@ -61,7 +61,7 @@ view PairingCell(row: PairingRow, field: Text) {
   pairing = pairings.measure(studio.theme_for(row.mode), row.role, row.surface)
 
   match field {
-    "title" => <button class="plain row" on.click={selection.select(row.mode, row.role)}>
+    "title" => <button class="plain" on.click={selection.open(row.mode, row.role)}>
       <Specimen pairing={pairing}/>" {row.title}"
     </button>
     "mode" => "{row.mode.title}"

@@ -14,7 +14,7 @@ pub view Preview(theme: Theme) {
     <header>
       <h2><ModeIcon mode={theme.mode}/>{theme.mode.title}</h2>
       if @failures.first() is some(first) {
-        <button class="plain verdict failing" on.click={selection.select(theme.mode, first.role)}>
+        <button class="plain verdict failing" on.click={selection.open(theme.mode, first.role)}>
           <Icon name={icons.x}/>"{@failures.size} of {@total} pairings failing"
         </button>
       } else {

@@ -69,7 +69,7 @@ view Marker(theme: Theme, role: Role) {
     aria-pressed={selection.is_selected(theme.mode, role)}
     data-tip={label}
     style.background-color="{theme.color(role).css()}"
-    on.click={selection.select(theme.mode, role)}
+    on.click={selection.open(theme.mode, role)}
   ></button>
 }
 
