@@ -5,7 +5,6 @@ import ../families { Family }
 import ../origins
 import ../pairings
 import ../ramp { shade_number, stops }
-import ../rgb { Rgb }
 import ../roles { Group, Role }
 import ../selection
 import ../studio

@@ -1,5 +1,6 @@
 import test_tabs { css, open_tab }
 import ../design { Design }
+import ../rgb { Rgb }
 import ./helpers { inspect, is_drawn, pin, shows_design }
 
 with test_tabs
