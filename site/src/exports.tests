@@ -55,3 +55,8 @@ test "WCAG's formula agrees with each verdict, going by the JSON alone" (
     expect pairing.passes == (pairing.ratio >= pairing.needs)
   }
 }
+
+test "an export says which choices made it" {
+  expect lines_of(:markdown)[2]
+    == "Made from the brand color #5b4bd6, a warmth of 20 and a contrast target of 7.00."
+}

@@ -32,3 +32,13 @@ test "a damaged link says so" {
   expect tab.is_visible("That link is damaged, so nothing was changed.")
   expect shows_design(tab, Design {})
 }
+
+test "a link that's pasted into an open tab can be undone" {
+  tab = open_tab("/")
+  tab.click("Pine")
+  tab.visit("/#warmth=0&target=700&brand=aa0000")
+  tab.click("Open it")
+  expect tab.value("Brand color") == "#aa0000"
+  tab.click("Undo")
+  expect tab.value("Brand color") == "#0f766e"
+}

@@ -12,6 +12,7 @@ test "the three choices dress both themes" {
   tab.type("Warmth of gray", "-60")
   tab.click("AAA")
   expect tab.value("Brand color") == "#006400" and tab.value("Contrast target") == "700"
+  expect tab.texts(css(".choices [aria-pressed=true]")) == ["AAA"]
   expect tab.texts(css("output")) == ["60% cool", "7:1"]
   expect is_drawn(tab, :light, :button, Rgb(0x006400))
   expect shows_design(tab, Design { brand: Rgb(0x006400), warmth: -60, target: 700 })

@@ -92,3 +92,10 @@ test "an edge is flagged if it's lost against its own field alone" {
   pin(tab, :light, :field, "black")
   expect tab.name_of(css(".flag")) == "Field edge on field fails: it has 1.00 and needs 3"
 }
+
+test "the brand's shades follow the brand" {
+  tab = open_tab("/")
+  tab.type("Pick brand color", "#3276cc")
+  tab.click("Pin to brand 500")
+  expect is_drawn(tab, :light, :sidebar, Rgb(0x3276cc))
+}
