@@ -57,6 +57,6 @@ input::-webkit-slider-thumb {
 input::-moz-range-thumb { border: 2px solid #222; border-radius: 50%; background: #fff }
 
 @media (width < 560px) {
-  .choices { gap: 8px; padding: 12px }
+  .choices { gap: 12px; padding: 12px }
   .controls { column-gap: 10px }
 }

@@ -36,11 +36,11 @@ fn row_for(pairing: Pairing) -> PairingRow {
 pub view PairingTable() {
   live rows = (pairings.all(studio.light) + pairings.all(studio.dark)).map(row_for)
   live columns = [
-    data_table.column("title", "Pairing", width: 310),
-    data_table.column("mode", "Theme", filter: true),
-    data_table.column("ratio", "Contrast"),
-    data_table.column("needed", "Needs"),
-    data_table.column("verdict", "Result", filter: true, cell_class: "card-top"),
+    data_table.column("title", "Pairing"),
+    data_table.column("mode", "Theme", filter: true, width: 90),
+    data_table.column("ratio", "Contrast", width: 110),
+    data_table.column("needed", "Needs", width: 90),
+    data_table.column("verdict", "Result", filter: true, width: 130, cell_class: "card-top"),
   ]
   live table = data_table.table(
     @rows,

@@ -34,6 +34,15 @@ test "every pairing is listed, with the failures first" {
   expect specimen == "background-color: rgb(255, 0, 0); color: rgb(255, 255, 255);"
 }
 
+test "a pairing's result is in view beside the inspector in a small window" {
+  tab = open_tab("/")
+  tab.resize(1024, 1600)
+  tab.click(role(:tab, "Pairings"))
+  badge = tab.bounding_boxes(css("td .badge"))[0]
+  panel = tab.bounding_box(role(:tabpanel))
+  expect badge.x + badge.width <= panel.x + panel.width
+}
+
 test "the pairings can be sorted from the weakest" {
   tab = open_tab("/")
   tab.click(role(:tab, "Pairings"))
