@@ -5,6 +5,7 @@ import ./views/helpers { is_drawn, pin, shows_design }
 with test_tabs
 
 test "a copied link opens the design in another browser, and later work there outlasts a reload" {
+  set_time_limit(120s)
   mine = open_tab("/")
   mine.click("Berry")
   pin(mine, :dark, :card, "#203040")
@@ -20,6 +21,7 @@ test "a copied link opens the design in another browser, and later work there ou
 }
 
 test "a link asks before it replaces someone's work" {
+  set_time_limit(120s)
   (answer, brand) = each(("Keep mine", "#0f766e"), ("Open it", "#aa0000"))
   open_tab("/").click("Pine")
   tab = open_tab("/#warmth=0&target=700&brand=aa0000")

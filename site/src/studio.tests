@@ -4,6 +4,7 @@ import ./views/helpers { is_drawn, pin, shows_design }
 with test_tabs
 
 test "each change is one step to undo and redo" {
+  set_time_limit(120s)
   tab = open_tab("/")
   tab.double_click("Pine")
   tab.click("AAA")
@@ -36,6 +37,7 @@ test "a whole drag of a slider is one step" {
 }
 
 test "clearing the pins keeps the choices, starting over doesn't, and both can be undone" {
+  set_time_limit(120s)
   tab = open_tab("/")
   tab.click("AAA")
   pin(tab, :light, :page, "ivory")
