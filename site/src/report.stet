@@ -1,8 +1,9 @@
 // What every export says: each theme's named colors, and all of its checked pairings.
 import json { Json }
+import ./contrast
 import ./design { Design, Mode }
 import ./pairings { Pairing }
-import ./roles { Role }
+import ./roles { Role, sits_on }
 import ./theme { Theme }
 
 // A ratio that's written with two places, as in 4.50.
@@ -35,6 +36,12 @@ pub fn Report.new(design: Design) -> Report {
       and (if design.pinned(:dark, role) is some(pin) { result.dark.colors[at].hex == pin.hex() })
   }
 
+  // Each half describes the theme that its preview is given.
+  claim describes(result.light, Theme(design, :light))
+  claim describes(result.dark, Theme(design, :dark))
+  claim result.brand == design.brand.hex() and result.warmth == design.warmth
+  claim result.target.units == design.target
+
   Report {
     brand: design.brand.hex(),
     warmth: design.warmth,
@@ -45,18 +52,83 @@ pub fn Report.new(design: Design) -> Report {
 }
 
 pub fn Report.theme(self, mode: Mode) -> read ThemeReport {
+  claim identical(result, match mode {
+    :light => @light
+    :dark => @dark
+  })
+
   if mode == :light { @light } else { @dark }
 }
 
+// The report has each role's color, a true row for every checked pairing, and no other row.
+pub spec fn describes(report: ThemeReport, theme: Theme) -> Bool {
+  has_colors_of(report.colors, theme)
+    and has_every_pairing(report.pairings, theme)
+    and has_only_pairings(report.pairings, theme)
+}
+
+spec fn has_colors_of(colors: [NamedColor], theme: Theme) -> Bool {
+  colors.size == Role.all.size and every at, role in Role.all {
+    colors[at].name == role.token()
+      and colors[at].hex == theme.color(role).hex()
+      and colors[at].pinned == theme.design.pins.has((theme.mode, role))
+  }
+}
+
+spec fn has_every_pairing(rows: [CheckedPairing], theme: Theme) -> Bool {
+  every role: Role {
+    every surface in sits_on(role) {
+      if role.kind is :text | :mark {
+        any row in rows { is_row_for(row, theme, role, surface) }
+      }
+    }
+  }
+}
+
+spec fn has_only_pairings(rows: [CheckedPairing], theme: Theme) -> Bool {
+  every row in rows {
+    any role: Role {
+      any surface in sits_on(role) {
+        role.kind is :text | :mark and is_row_for(row, theme, role, surface)
+      }
+    }
+  }
+}
+
+// This goes by the theme's colors and the target, and uses nothing from pairings.stet.
+spec fn is_row_for(row: CheckedPairing, theme: Theme, role: Role, surface: Role) -> Bool {
+  opaque
+
+  ratio = contrast.ratio(theme.color(role), theme.color(surface))
+  needs = if role.kind == :text { theme.design.target } else { 300 }
+  row.color == role.token()
+    and row.background == surface.token()
+    and row.ratio.units == ratio
+    and row.needs.units == needs
+    and row.passes == (ratio >= needs)
+}
+
 fn report_on(theme: Theme) -> ThemeReport {
+  claim describes(result, theme)
+
   ThemeReport {
     colors: Role.all.map(role => named_color(theme, role)),
-    pairings: pairings.all(theme).map(checked_pairing),
+    pairings: checked_pairings(theme),
   }
 }
 
 fn named_color(theme: Theme, role: Role) -> NamedColor {
   NamedColor { name: role.token(), hex: theme.color(role).hex(), pinned: theme.is_pinned(role) }
+}
+
+fn checked_pairings(theme: Theme) -> List<CheckedPairing> {
+  claim has_every_pairing(result, theme)
+  claim has_only_pairings(result, theme)
+
+  measured = pairings.all(theme)
+  rows = measured.map(checked_pairing)
+  prove every at, pairing in measured { is_row_for(rows[at], theme, pairing.role, pairing.surface) }
+  rows
 }
 
 fn checked_pairing(pairing: Pairing) -> CheckedPairing {
