@@ -16,7 +16,12 @@ pub data Pairing {
 
 pub fn Pairing.ratio(self) -> Ratio { contrast.ratio(@color, @background) }
 
-pub fn Pairing.passes(self) -> Bool { @ratio() >= @needed }
+// Every flag and verdict on the page goes by this.
+pub fn Pairing.passes(self) -> Bool {
+  claim result == (contrast.ratio(@color, @background) >= @needed)
+
+  @ratio() >= @needed
+}
 
 pub fn Pairing.involves(self, role: Role) -> Bool { @role == role or @surface == role }
 
@@ -56,7 +61,7 @@ pub fn all(theme: Theme) -> List<Pairing> {
 }
 
 pub fn failures(theme: Theme) -> List<Pairing> {
-  // No unreadable text goes unreported, and there are no false alarms.
+  // No unreadable text goes unreported.
   claim every role: Role {
     every surface in sits_on(role) {
       role.kind != :text
@@ -65,9 +70,21 @@ pub fn failures(theme: Theme) -> List<Pairing> {
     }
   }
 
+  // Nor does an edge or a shape that's below 3 to 1.
+  claim every role: Role {
+    every surface in sits_on(role) {
+      role.kind != :mark
+        or contrast.ratio(theme.color(role), theme.color(surface)) >= 300
+        or result.has(measure(theme, role, surface))
+    }
+  }
+
+  // There are no false alarms.
   claim every failure in result {
     contrast.ratio(theme.color(failure.role), theme.color(failure.surface)) < failure.needed
   }
+
+  claim every failure in result { all(theme).has(failure) }
 
   // Someone who pins nothing never sees a failure, whatever else they choose.
   claim if theme.design.has_no_pins(theme.mode) { result.is_empty() }

@@ -8,7 +8,7 @@ pub fn rounds_down_to(a: Rgb, b: Rgb, hundredths: Int) -> Bool {
   F64(hundredths) - 0.0001 <= exact < F64(hundredths) + 1.0001
 }
 
-fn luminance(color: Rgb) -> F64 {
+pub fn luminance(color: Rgb) -> F64 {
   linear = [color.red, color.green, color.blue].map(value => {
     part = F64(value) / 255.0
     if part <= 0.04045 { part / 12.92 } else { ((part + 0.055) / 1.055).pow(2.4) }

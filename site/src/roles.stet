@@ -81,4 +81,9 @@ claim every role: Role {
 // The name that a role is exported under, such as "pressed-button".
 pub fn Role.token(self) -> Text { @name.replace("_", "-") }
 
+// If two roles shared a name, one would overwrite the other in a stylesheet.
+claim every a: Role {
+  every b: Role { a == b or a.token() != b.token() }
+}
+
 pub fn Role.is_checked(self) -> Bool { @kind is :text | :mark }
