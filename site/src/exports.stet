@@ -10,6 +10,8 @@ pub table Format | title: Str | file_name: Str {
 }
 
 pub fn write(report: Report, format: Format) -> Text {
+  claim if format == :json { json.means(result, report) }
+
   match format {
     :css => stylesheet(report)
     :json => json.pretty(json.encode(report)) + "\n"

@@ -1,5 +1,6 @@
 import ./design { Design, Target }
 import ./plain_contrast
+import ./report { Figure }
 import ./rgb { Rgb, white }
 import ./roles { Role }
 
@@ -59,4 +60,73 @@ test "WCAG's formula agrees with each verdict, going by the JSON alone" (
 test "an export says which choices made it" {
   expect lines_of(:markdown)[2]
     == "Made from the brand color #5b4bd6, a warmth of 20 and a contrast target of 7.00."
+}
+
+// The words of each line between the one that ends with `start` and the next that's `end`.
+fn rows_between(text: Str, start: Str, end: Str) -> List<List<Text>> {
+  lines = text.lines().map(line => "{line.trim()}")
+  first = (lines.find_where(line => line.ends_with(start)) else panic("no such section")) + 1
+  rows = lines[first..]
+  rows[..rows.find(end) else rows.size].map(row => row.words().list().map(word => "{word}"))
+}
+
+fn read_pairing(words: [Text]) -> CheckedPairing? {
+  [color, background, ratio, needs, outcome] = words else return none
+  if outcome is not "passes" | "FAILS" { return none }
+  CheckedPairing {
+    color,
+    background,
+    ratio: try Figure.read(ratio),
+    needs: try Figure.read(needs),
+    passes: outcome == "passes",
+  }
+}
+
+fn read_declaration(words: [Text]) -> NamedColor? {
+  [name, hex, ..] = words else return none
+  NamedColor {
+    name: try (try name.strip_prefix("--")).strip_suffix(":"),
+    hex: try hex.strip_suffix(";"),
+    pinned: words.has("pinned"),
+  }
+}
+
+test "the stylesheet's colors and pairings read back as the report's" (design: Design) {
+  report = Report(design)
+  css = write(report, :css)
+  for (selector, colors) in [
+    (":root \{", report.light.colors),
+    (`:root[data-theme="dark"] {`, report.dark.colors),
+    (`:root:not([data-theme="light"]) {`, report.dark.colors),
+  ] {
+    expect rows_between(css, selector, "}").filter_map(read_declaration) == colors
+  }
+
+  for mode in Mode.all {
+    rows = rows_between(css, "Pairings in the {mode.name} theme", "*/")
+    expect rows.map(row => read_pairing(row.filter(word => word is not "on" | "needs")))
+      == report.theme(mode).pairings.map(pairing => some(pairing))
+  }
+}
+
+// The rows of the Markdown table that comes under a heading, without the table's own header.
+fn table_under(markdown: Str, heading: Str) -> List<List<Text>> {
+  section = markdown.cut_text("## {heading}\n").1 else panic("no such heading")
+  rows_between(section, "|-|", "").map(row => row.filter(word => word != "|"))
+}
+
+test "the document's colors and pairings read back as the report's" (design: Design) {
+  report = Report(design)
+  markdown = write(report, :markdown)
+  rows = table_under(markdown.replace("` (pinned)", "*").replace("`", ""), "Colors")
+  for (column, mode) in [(1, Mode.light), (2, Mode.dark)] {
+    colors = rows.map(row => {
+      (hex, star) = row[column].cut('*')
+      NamedColor { name: row[0], hex, pinned: star is not none }
+    })
+
+    expect colors == report.theme(mode).colors
+    expect table_under(markdown, "Pairings in the {mode.name} theme").map(read_pairing)
+      == report.theme(mode).pairings.map(pairing => some(pairing))
+  }
 }
