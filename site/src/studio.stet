@@ -36,25 +36,53 @@ fn follow_other_tab() {
 }
 
 pub fn theme_for(mode: Mode) -> Theme {
+  claim identical(result, Theme(@current, mode))
+
   if mode == :light { @light } else { @dark }
 }
 
-pub fn set_brand(brand: Rgb) { @current.brand = brand }
+// Each of the three choices leaves the pins, and the other two choices, as they were.
+pub fn set_brand(brand: Rgb) {
+  claim identical(@current, Design { ..old @current, brand })
 
-pub fn set_warmth(warmth: Warmth) { @current.warmth = warmth }
+  @current.brand = brand
+}
 
-pub fn set_target(target: Target) { @current.target = target }
+pub fn set_warmth(warmth: Warmth) {
+  claim identical(@current, Design { ..old @current, warmth })
 
-pub fn set_pin(mode: Mode, role: Role, color: Rgb?) { @current.set_pin(mode, role, color) }
+  @current.warmth = warmth
+}
+
+pub fn set_target(target: Target) {
+  claim identical(@current, Design { ..old @current, target })
+
+  @current.target = target
+}
+
+pub fn set_pin(mode: Mode, role: Role, color: Rgb?) {
+  claim every place: (Mode, Role) {
+    @current.pins.get(place)
+      == if place == (mode, role) { color } else { (old @current).pins.get(place) }
+  }
+
+  claim identical(@current, Design { ..old @current, pins: @current.pins })
+
+  @current.set_pin(mode, role, color)
+}
 
 // Makes the changes since the last call into one step, if they came to anything.
 pub fn end_step() {
+  claim identical(@current, old @current)
+
   if @current == @before_step { return }
   @history.record(@before_step)
   @before_step = @current
 }
 
 pub fn replace_design(design: Design) {
+  claim identical(@current, design)
+
   end_step()
   @current = design
   end_step()
