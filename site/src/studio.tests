@@ -1,5 +1,7 @@
-import test_tabs { css, open_blank_tab, open_tab }
-import ./views/helpers { is_drawn, pin, shows_design }
+import json
+import random
+import test_tabs { BrowserTab, css, open_blank_tab, open_tab }
+import ./views/helpers { inspect, is_drawn, pin, shows_design }
 
 with test_tabs
 
@@ -74,4 +76,88 @@ test "the page still works if what's saved is damaged, or nothing can be saved" 
   tab.set_storage_full(true)
   tab.click("AAA")
   expect shows_design(tab, Design { target: 700 })
+}
+
+type Step = brand | warmth | target | pin | free | clear_pins | undo | redo | reload
+
+// The page as a plain list of versions, of which the one at `at` is on the screen.
+data Versions { designs: List<Design> = [Design {}], at: Int = 0 }
+
+fn Versions.shown(self) -> Design { @designs[@at] }
+
+fn Versions.add(edit self, design: Design) {
+  if design == @shown() { return }
+  @at += 1
+  @designs.truncate(@at)
+  @designs.push(design)
+}
+
+// Takes one step on the page and in the model. `choice` is from 0 to 2, so that steps often meet.
+fn take_step(tab: BrowserTab, edit model: Versions, step: Step, choice: Int, color: Rgb) {
+  var design = model.shown()
+  (mode, role) =
+    [(Mode.light, Role.button), (Mode.dark, Role.button), (Mode.dark, Role.page)][choice]
+  match step {
+    :brand => {
+      design.brand = if choice == 0 { Rgb(0x0f766e) } else { color }
+      if choice == 0 { tab.click("Pine") } else { tab.type("Pick brand color", color.hex()) }
+    }
+    :warmth => {
+      design.warmth = [-100, 0, 100][choice]
+      tab.type("Warmth of gray", "{design.warmth}")
+    }
+    :target => {
+      design.target = [700, 300, 2100][choice]
+      if choice == 0 { tab.click("AAA") } else { tab.type("Contrast target", "{design.target}") }
+    }
+    :pin => {
+      design.pins[(mode, role)] = color
+      pin(tab, mode, role, color.hex())
+    }
+    :free => {
+      _ = design.pins.swap_remove((mode, role))
+      inspect(tab, mode, role)
+      tab.click("Auto")
+    }
+    :clear_pins => if not design.pins.is_empty() {
+      tab.click("Clear pins ({design.pins.size})")
+      design.pins = Map()
+    }
+    :undo => {
+      tab.press_in("Export", "ctrl+z")
+      model.at = max(model.at - 1, 0)
+      return
+    }
+    :redo => {
+      tab.press_in("Export", "ctrl+shift+z")
+      model.at = min(model.at + 1, model.designs.size - 1)
+      return
+    }
+    :reload => {
+      tab.reload()
+      model = Versions { designs: [design] }
+    }
+  }
+
+  model.add(design)
+}
+
+test "a session of mixed steps agrees with a plain list of versions" {
+  set_time_limit(120s)
+  var rng = random.new(each(1, 2, 3))
+  var steps = Step.all[..] + Step.all + [Step.pin, :pin, :pin, :undo, :undo]
+  rng.shuffle(edit steps)
+
+  tab = open_tab("/")
+  var model = Versions {}
+  for step in steps {
+    take_step(tab, edit model, step, rng.below(3), Rgb(u32(rng.below(0x1000000))))
+    design = model.shown()
+    expect json.decode<Design>(tab.stored(:local, "design") else "\{}") == design
+    for place, color in design.pins { expect is_drawn(tab, place.0, place.1, color) }
+    expect tab.is_enabled("Undo") == (model.at > 0)
+    expect tab.is_enabled("Redo") == (model.at < model.designs.size - 1)
+  }
+
+  expect shows_design(tab, model.shown())
 }
