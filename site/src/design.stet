@@ -47,6 +47,26 @@ pub fn Design.set_pin(edit self, mode: Mode, role: Role, color: Rgb?) {
   }
 }
 
+// Makes the changes that led from `before` to `after`, and keeps whatever those didn't touch.
+pub fn Design.apply_changes(edit self, before: Design, after: Design) {
+  claim every place: (Mode, Role) {
+    is_changed = after.pins.get(place) != before.pins.get(place)
+    @pins.get(place) == if is_changed { after.pins.get(place) } else { (old @pins).get(place) }
+  }
+
+  claim @brand == if after.brand == before.brand { old @brand } else { after.brand }
+  claim @warmth == if after.warmth == before.warmth { old @warmth } else { after.warmth }
+  claim @target == if after.target == before.target { old @target } else { after.target }
+
+  if after.brand != before.brand { @brand = after.brand }
+  if after.warmth != before.warmth { @warmth = after.warmth }
+  if after.target != before.target { @target = after.target }
+  @pins.retain((place, _) => after.pins.has(place) or not before.pins.has(place))
+  for place, color in after.pins {
+    if before.pins.get(place) != color { @pins[place] = color }
+  }
+}
+
 // The contrast that a role needs with each surface that it sits on.
 pub fn Design.needed_by(self, role: Role) -> Ratio {
   if role.kind == :mark { mark_contrast } else { @target }

@@ -23,10 +23,18 @@ pub live ramps = Ramps(@current.brand, @current.warmth)
 pub live light = Theme(@current, :light)
 pub live dark = Theme(@current, :dark)
 
+// A tab that was frozen may not have heard of another's pins, so it saves only what it has changed.
 task save {
   restart on @current
 
-  if @current != @saved.value { @saved.set(@current) }
+  (known, wanted) = (@saved.value, @current)
+  if wanted == known { return }
+  @saved.change(newest => {
+    // Storage that's been wiped reads as the default, and that mustn't free this tab's pins.
+    if newest == Design {} { newest = copy wanted } else { newest.apply_changes(known, wanted) }
+  })
+
+  if @saved.value != @current { follow_other_tab() }
 }
 
 // The history goes too, or Undo here would erase what was done there.

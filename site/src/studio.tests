@@ -68,6 +68,43 @@ test "two tabs keep each other's pins" {
   expect first.is_disabled("Undo")
 }
 
+test "a tab that missed another's changes keeps them when it makes its own" {
+  tab = open_tab("/")
+  pin(tab, :light, :page, "ivory")
+
+  // The other tab frees that pin, makes another and raises the target.
+  var design = Design { target: 700 }
+  design.set_pin(:dark, :card, Rgb(0x203040))
+  tab.store(:local, "design", json.encode(design), is_heard: false)
+
+  tab.click("Pine")
+  design.brand = Rgb(0x0f766e)
+  expect shows_design(tab, design) and tab.is_disabled("Undo")
+  expect json.decode<Design>(try tab.stored(:local, "design")) == design
+}
+
+test "an open tab keeps its pins if what's saved is wiped without its hearing" {
+  tab = open_tab("/")
+  pin(tab, :dark, :card, "#203040")
+  tab.store(:local, "design", none, is_heard: false)
+  tab.click("Pine")
+  tab.reload()
+  expect is_drawn(tab, :dark, :card, Rgb(0x203040))
+}
+
+test "a pin that couldn't be saved outlasts other choices, and is saved once there's room" {
+  tab = open_tab("/")
+  tab.click("Sky")
+  tab.set_storage_full(true)
+  pin(tab, :dark, :card, "#203040")
+  tab.click("AAA")
+  expect is_drawn(tab, :dark, :card, Rgb(0x203040)) and tab.is_enabled("Undo")
+  tab.set_storage_full(false)
+  tab.click("Pine")
+  tab.reload()
+  expect is_drawn(tab, :dark, :card, Rgb(0x203040)) and tab.value("Contrast target") == "700"
+}
+
 test "the page still works if what's saved is damaged, or nothing can be saved" {
   tab = open_blank_tab()
   tab.store(:local, "design", `{"target": 5}`)
