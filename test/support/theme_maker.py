@@ -1,0 +1,76 @@
+"""Serves the built site, and uses it as a designer would."""
+
+import http.server
+import os
+import tempfile
+import threading
+from contextlib import contextmanager
+from dataclasses import dataclass, field
+from pathlib import Path
+
+from .chromium import wait_until
+
+
+@dataclass
+class Design:
+    """Colors are written as "#rrggbb", and a pin's key is like ("dark", "card-text")."""
+
+    brand: str = "#5b4bd6"
+    warmth: int = 20
+    target: int = 450
+    pins: dict = field(default_factory=dict)
+
+    def link(self):
+        pins = [
+            f"{mode}.{name.replace('-', '_')}={color[1:]}&"
+            for (mode, name), color in self.pins.items()
+        ]
+        return f"#{''.join(pins)}warmth={self.warmth}&target={self.target}&brand={self.brand[1:]}"
+
+
+class SiteHandler(http.server.SimpleHTTPRequestHandler):
+    def __init__(self, *args):
+        super().__init__(*args, directory=os.environ["SITE"])
+
+    def log_message(self, *_):
+        pass
+
+
+@contextmanager
+def serve_site():
+    with http.server.ThreadingHTTPServer(("127.0.0.1", 0), SiteHandler) as server:
+        threading.Thread(target=server.serve_forever, daemon=True).start()
+        try:
+            yield f"http://127.0.0.1:{server.server_port}/"
+        finally:
+            server.shutdown()
+
+
+def open_design(tab, address, design):
+    tab.call("Page.navigate", url=address + design.link())
+    # The page drops the link from its address once it has opened it.
+    tab.wait_for("document.querySelector('.preview') && !location.hash")
+
+
+def click(tab, label):
+    button = f"""[...document.querySelectorAll('button')]
+        .find(button => (button.ariaLabel ?? button.textContent.trim()) == {label!r})"""
+    tab.wait_for(button)
+    tab.run(f"{button}.click()")
+
+
+def download(tab, format_title, file_name):
+    with tempfile.TemporaryDirectory() as folder:
+        tab.download_to(folder)
+        for label in ["Export", format_title, "Download"]:
+            click(tab, label)
+        file = Path(folder, file_name)
+        wait_until(lambda: file.exists() and file.stat().st_size > 0, file_name)
+        click(tab, "Close export")
+        tab.wait_for("!document.querySelector('dialog[open]')")
+        return file.read_text()
+
+
+def colors_of(theme):
+    """The colors in one theme of the exported JSON, by name."""
+    return {color["name"]: color["hex"] for color in theme["colors"]}
