@@ -89,6 +89,7 @@ def command(profile):
         "--headless",
         "--remote-debugging-pipe",
         "--disable-background-networking",
+        "--disable-lcd-text",
         "--force-color-profile=srgb",
         "--hide-scrollbars",
         f"--user-data-dir={profile}",

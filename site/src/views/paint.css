@@ -54,12 +54,11 @@
   white-space: nowrap;
 }
 
-.edge > .flag,
-.bars > .flag {
-  position: absolute;
-  top: -11px;
-  right: -4px;
-}
+.bars > .flag { position: absolute; top: -11px; right: -4px }
+
+/* An edge's flag has room of its own, so that it covers no text and no other flag. */
+.edge:has(> .flag) { margin-bottom: 14px }
+.edge > .flag { position: absolute; right: -4px; bottom: -16px }
 
 .part { cursor: pointer; outline-offset: 1px }
 .part[data-surface] { outline-offset: -2px }
