@@ -15,7 +15,7 @@ only in Chromium.
 
     stet run --watch                 # serves it locally, with Node 22.15 or later
     stet prove --thorough
-    stet test --thorough --scripts   # needs Chromium
+    stet test --thorough --scripts   # needs Chromium, and Python 3.10 or later
     stet release                     # writes site/dist, to serve at the top of a site
 
 ## The rules
@@ -36,36 +36,73 @@ Where SPEC.md leaves things open, the page does this:
   brand's color. Pin it if it has to be.
 - If no shade suits all of a role's surfaces, as for a link on a light page and a dark card, it
   takes the shade whose weakest pairing is strongest, even if that fails on all of them.
+- A tab that missed another's changes, as a frozen one can, takes them in at its own next change,
+  and forgets its undo history. If the saved design was wiped or reset meanwhile, it keeps its own.
 
 ## What's proved
 
-These hold for every brand color, warmth, target and set of pins.
+These hold for every brand color, warmth, target and set of pins, in calls that return. No proof
+rules out a panic, and none says what the browser draws.
 
-- A pinned role has exactly its pin's color, in its theme and in the report that exports are written
-  from. Setting or freeing one pin changes no other. (promises.stet, report.stet, design.stet)
+**Readable, or reported**
+
 - A theme with no pins has no failing pairing. (pairings.stet)
 - Text that isn't pinned meets the target on every surface listed for it, unless no shade of its
   ramp would, not even white or black. With one surface and a target up to 4.5, it always does.
   (promises.stet, pairings.stet)
-- Every listed pairing is measured, and any text below the target is among the failures. That the
-  list matches what the preview draws is only tested. (pairings.stet)
+- Every listed pairing is measured. The failures are just the text that's below the target, and the
+  edges and shapes below 3 to 1. That the list matches what the preview draws is only tested.
+  (pairings.stet)
 - The search along a ramp gives the nearest shade that passes, or else the best there is.
   (fitting.stet)
-- The report has the same names for both themes, one for each role. Writing that report as a file
-  is only tested. (report.stet)
 
 The proofs go by the page's own contrast function. It's proved to round down, but its agreement
-with WCAG's formula is only tested.
+with WCAG's formula is only tested, to within a millionth.
+
+**Pins**
+
+- A pinned role has exactly its pin's color, in its theme and in the report that exports are written
+  from. Setting or freeing one pin changes no other. (promises.stet, report.stet, studio.stet)
+- Setting the page's brand, warmth or target changes that choice alone, and keeps every pin. Both
+  themes are always worked out from the design as it now is. (studio.stet)
+- Only the inspector can reach `set_pin`. Only the masthead, a link and the undo keys can reach the
+  functions that replace the design. A function that's added to studio.stet needs a claim of its
+  own, and what each control passes is only tested. (app.stet)
+- Merging a tab's changes into the saved design keeps every pin that the tab didn't change. That a
+  save uses this merge is only tested. (design.stet)
+
+The claims in studio.stet and app.stet rely on Stet's experimental model of a page.
+
+**Exports**
+
+- The report has the same names for both themes, one for each role, and no two are alike.
+  (report.stet, roles.stet)
+- It gives each role the color that it has in that theme, and says whether it's pinned. It has a row
+  for every checked pairing and for no other, with the right ratio, minimum and verdict. Writing a
+  color in hex is only tested. (report.stet)
+- The JSON says just what the report does. The CSS and the Markdown are only tested. (exports.stet)
 
 ## What's only tested
 
-- The preview draws just the listed pairings, each on the surface that it's measured against and in
-  its theme's colors, and flags those that fail.
-- Each rule of the CSS declares the same names, and the JSON's verdicts agree with WCAG's formula
-  when they're worked out again from its hex colors.
+- In Chromium's own pixels, each text, icon and checked edge or shape has its exported color, on
+  its surface's. It has a legible flag if WCAG's formula fails it, and none otherwise. That's tried
+  in ten scenes, from 360 to 1680 pixels wide, among them a dark device, forced colors and a part
+  under the pointer. (test/pixels.py)
+- The preview draws just the listed pairings, and has no text that isn't measured.
+- The exported CSS puts the right theme's names and colors in force, on a light or a dark device,
+  with each `data-theme` or none. (test/stylesheet.py)
+- The colors and pairings in the CSS and the Markdown read back as the report's, and the JSON's
+  verdicts agree with WCAG's formula when they're worked out again from its hex colors.
+- Sessions that mix choices, pins, undo, redo and reloads agree with a plain list of versions.
+- Pins outlast a second tab, a tab that missed a save, and storage that's full or wiped. Browsers
+  have no lock on this storage, so of two saves within a few milliseconds, one may be lost.
 - Ramps darken steadily and keep their hue, and colors and links read back as they were written.
-- The advice about pins, the controls, the tables, the ramp chart, undo, saving, two open tabs, and
-  narrow windows.
+- The advice about pins, the controls, the tables, the ramp chart, and narrow windows.
+
+## What's checked at run time
+
+A typed color, a link and the saved design are checked as they're read. A bad color or link changes
+nothing, and a saved design that can't be read gives way to the default.
 
 ## The code
 
