@@ -92,6 +92,21 @@ test "an open tab keeps its pins if what's saved is wiped without its hearing" {
   expect is_drawn(tab, :dark, :card, Rgb(0x203040))
 }
 
+test "an open tab keeps its pins when it hears that what's saved was wiped" {
+  tab = open_tab("/")
+  pin(tab, :dark, :card, "#203040")
+  tab.store(:local, "design", none)
+  expect is_drawn(tab, :dark, :card, Rgb(0x203040)) and tab.is_enabled("Undo")
+}
+
+test "the last pin stays free when a tab that missed its freeing saves" {
+  tab = open_tab("/")
+  pin(tab, :dark, :card, "#203040")
+  tab.store(:local, "design", json.encode(Design {}), is_heard: false)
+  tab.click("Pine")
+  expect tab.is_visible("Clear pins (0)")
+}
+
 test "a pin that couldn't be saved outlasts other choices, and is saved once there's room" {
   tab = open_tab("/")
   tab.click("Sky")
