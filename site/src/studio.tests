@@ -107,6 +107,25 @@ test "the last pin stays free when a tab that missed its freeing saves" {
   expect tab.is_visible("Clear pins (0)")
 }
 
+test "a tab follows any design that's saved elsewhere, and keeps its own if there's none" {
+  set_time_limit(120s)
+  mine = Design { pins: Map.of([Role.sidebar], role => ((Mode.light, role), Rgb(0x203040))) }
+  (text, kept) = each<(Text?, Design)>(
+    (json.encode(Design { target: 700 }), Design { target: 700 }),
+    (json.encode(Design {}), Design {}),
+    (`{"target": 5}`, mine),
+    (none, mine),
+  )
+
+  tab = open_tab("/")
+  tab.type("Pick role color", "#203040")
+  tab.store(:local, "design", text, is_heard: each(true, false))
+  tab.click("Pine")
+  expected = Design { ..kept, brand: Rgb(0x0f766e) }
+  expect json.decode<Design>(try tab.stored(:local, "design")) == expected
+  expect is_drawn(tab, :light, :sidebar, Theme(expected, :light).color(:sidebar))
+}
+
 test "a pin that couldn't be saved outlasts other choices, and is saved once there's room" {
   tab = open_tab("/")
   tab.click("Sky")
