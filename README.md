@@ -37,7 +37,9 @@ Where SPEC.md leaves things open, the page does this:
 - If no shade suits all of a role's surfaces, as for a link on a light page and a dark card, it
   takes the shade whose weakest pairing is strongest, even if that fails on all of them.
 - A tab that missed another's changes, as a frozen one can, takes them in at its own next change,
-  and forgets its undo history. If the saved design was wiped or reset meanwhile, it keeps its own.
+  and forgets its undo history.
+- If the saved design is wiped or damaged, an open tab keeps its own, and saves it at its next
+  change.
 
 ## What's proved
 
@@ -102,7 +104,7 @@ The claims in studio.stet and app.stet rely on Stet's experimental model of a pa
 ## What's checked at run time
 
 A typed color, a link and the saved design are checked as they're read. A bad color or link changes
-nothing, and a saved design that can't be read gives way to the default.
+nothing, and if the saved design can't be read, the page opens with the default.
 
 ## The code
 

@@ -8,7 +8,10 @@ import ./rgb { Rgb }
 import ./roles { Role }
 import ./theme { Theme }
 
-live saved = storage.slot("design", Design {}, on.outside_change: follow_other_tab())
+// Storage that's been wiped or damaged reads as this, so that it can't free an open tab's pins.
+var last_saved = Design {}
+
+live saved = storage.slot("design", @last_saved, on.outside_change: follow_other_tab())
 
 pub var current = @saved.value
 
@@ -28,17 +31,14 @@ task save {
   restart on @current
 
   (known, wanted) = (@saved.value, @current)
-  if wanted == known { return }
-  @saved.change(newest => {
-    // Storage that's been wiped reads as the default, and that mustn't free this tab's pins.
-    if newest == Design {} { newest = copy wanted } else { newest.apply_changes(known, wanted) }
-  })
-
-  if @saved.value != @current { follow_other_tab() }
+  if wanted != known { @saved.change(newest => newest.apply_changes(known, wanted)) }
+  @last_saved = @saved.value
+  follow_other_tab()
 }
 
 // The history goes too, or Undo here would erase what was done there.
 fn follow_other_tab() {
+  if @saved.value == @current { return }
   (@current, @before_step) = (@saved.value, @saved.value)
   @history.clear()
 }
