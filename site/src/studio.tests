@@ -139,6 +139,19 @@ test "a pin that couldn't be saved outlasts other choices, and is saved once the
   expect is_drawn(tab, :dark, :card, Rgb(0x203040)) and tab.value("Contrast target") == "700"
 }
 
+test "saved and unsaved pins both outlast a wipe that makes room" {
+  set_time_limit(120s)
+  tab = open_tab("/")
+  pin(tab, :light, :page, "ivory")
+  tab.set_storage_full(true)
+  pin(tab, :dark, :card, "#203040")
+  tab.set_storage_full(false)
+  tab.store(:local, "design", none, is_heard: each(true, false))
+  tab.click("Pine")
+  tab.reload()
+  expect tab.is_visible("Clear pins (2)")
+}
+
 test "the page still works if what's saved is damaged, or nothing can be saved" {
   tab = open_blank_tab()
   tab.store(:local, "design", `{"target": 5}`)
