@@ -8,10 +8,12 @@ import ./rgb { Rgb }
 import ./roles { Role }
 import ./theme { Theme }
 
+const saved_key = "design"
+
 // Storage that's been wiped or damaged reads as this, so that it can't free an open tab's pins.
 var last_saved = Design {}
 
-live saved = storage.slot("design", @last_saved, on.outside_change: follow_other_tab())
+live saved = storage.slot(saved_key, @last_saved, on.outside_change: follow_other_tab())
 
 pub var current = @saved.value
 
@@ -31,7 +33,15 @@ task save {
   restart on @current
 
   (known, wanted) = (@saved.value, @current)
-  if wanted != known { @saved.change(newest => newest.apply_changes(known, wanted)) }
+  if wanted != known {
+    // After a failed save, `change` won't write over a wipe, though there's nothing to lose.
+    if Storage.get(:local, saved_key) is none {
+      @saved.set(wanted)
+    } else {
+      @saved.change(newest => newest.apply_changes(known, wanted))
+    }
+  }
+
   @last_saved = @saved.value
   follow_other_tab()
 }
