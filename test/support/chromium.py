@@ -7,10 +7,11 @@ import fcntl
 import json
 import os
 import shutil
+import signal
 import subprocess
 import tempfile
 import time
-from contextlib import contextmanager
+from contextlib import contextmanager, suppress
 
 NAMES = ["chrome-headless-shell", "chromium", "chromium-browser", "google-chrome"]
 
@@ -38,13 +39,23 @@ class Browser:
         assert "error" not in reply, f"{method}: {reply['error']}"
         return reply["result"]
 
+    def kill(self):
+        """Ends this browser's processes at once, so that none can finish saving."""
+        for process in self.call("SystemInfo.getProcessInfo")["processInfo"]:
+            with suppress(ProcessLookupError):
+                os.kill(process["id"], signal.SIGKILL)
+
+    def open_tab(self, **context):
+        """A blank tab, which uses the profile's storage unless it's given a context."""
+        target = self.call("Target.createTarget", url="about:blank", **context)
+        session = self.call("Target.attachToTarget", flatten=True, **target)["sessionId"]
+        return Tab(self, session, context)
+
     @contextmanager
     def new_tab(self):
         """A blank tab that shares no storage with any other."""
         context = self.call("Target.createBrowserContext")
-        target = self.call("Target.createTarget", url="about:blank", **context)
-        session = self.call("Target.attachToTarget", flatten=True, **target)["sessionId"]
-        yield Tab(self, session, context)
+        yield self.open_tab(**context)
         self.call("Target.disposeBrowserContext", **context)
 
 
@@ -101,7 +112,8 @@ def command(profile):
 
 
 @contextmanager
-def launch():
+def launch(profile=None):
+    """Starts Chromium with the profile in this folder, or else with a new one."""
     (their_input, requests), (replies, their_output) = os.pipe(), os.pipe()
 
     def connect_pipes():
@@ -110,9 +122,9 @@ def launch():
         os.dup2(moved[0], 3)
         os.dup2(moved[1], 4)
 
-    with tempfile.TemporaryDirectory(ignore_cleanup_errors=True) as profile:
+    with tempfile.TemporaryDirectory(ignore_cleanup_errors=True) as scratch:
         process = subprocess.Popen(
-            command(profile),
+            command(profile or scratch),
             preexec_fn=connect_pipes,
             close_fds=False,
             stdout=subprocess.DEVNULL,

@@ -1,0 +1,34 @@
+#!/usr/bin/env python3
+"""Kills Chromium while someone is designing, and expects all of their work when it's reopened."""
+
+import tempfile
+import time
+
+from support.chromium import launch
+from support.theme_maker import Design, click, download, open_design, serve_site
+
+
+def main():
+    with serve_site() as address, tempfile.TemporaryDirectory(ignore_cleanup_errors=True) as profile:
+        with launch(profile) as browser:
+            tab = browser.open_tab()
+            open_design(tab, address, Design(warmth=-50))
+
+            # Chromium puts localStorage on disk after five seconds, and then only once a minute.
+            time.sleep(7)
+            for label in ["Pine", "AAA", "Pin to gray 900", "In dark", "Pin to brand 200"]:
+                click(tab, label)
+            exported = download(tab, "JSON", "theme.json")
+            time.sleep(10)
+            browser.kill()
+
+        with launch(profile) as browser:
+            tab = browser.open_tab()
+            tab.call("Page.navigate", url=address)
+            tab.wait_for("document.body?.textContent.includes('Clear pins (2)')")
+            assert download(tab, "JSON", "theme.json") == exported, "the design came back changed"
+
+    print("The whole design outlasted a crash.")
+
+
+main()
