@@ -1,4 +1,6 @@
 // The page's state: the design that's being worked on, and the themes that follow from it.
+import json
+import page
 import storage
 import extra/undo
 import ./design { Design, Mode, Target }
@@ -10,10 +12,14 @@ import ./theme { Theme }
 
 const saved_key = "design"
 
-// Storage that's been wiped or damaged reads as this, so that it can't free an open tab's pins.
-var last_saved = Design {}
+// This is the one area that outlasts a crash of the browser.
+const saved_area = page.StorageArea.unsent
 
-live saved = storage.slot(saved_key, @last_saved, on.outside_change: follow_other_tab())
+// Storage that's empty or damaged reads as this, so that a wipe can't free an open tab's pins.
+var last_saved = earlier_design() else Design {}
+
+live saved =
+  storage.slot(saved_key, @last_saved, area: saved_area, on.outside_change: follow_other_tab())
 
 pub var current = @saved.value
 
@@ -28,6 +34,9 @@ pub live ramps = Ramps(@current.brand, @current.warmth)
 pub live light = Theme(@current, :light)
 pub live dark = Theme(@current, :dark)
 
+// Earlier releases saved the design in :local.
+fn earlier_design() -> Design? { json.try_decode<Design>(try Storage.get(:local, saved_key)) }
+
 // A tab that was frozen may not have heard of another's pins, so it saves only what it has changed.
 task save {
   restart on @current
@@ -35,7 +44,7 @@ task save {
   (known, wanted) = (@saved.value, @current)
   if wanted != known {
     // After a failed save, `change` won't write over a wipe, though there's nothing to lose.
-    if Storage.get(:local, saved_key) is none {
+    if Storage.get(saved_area, saved_key) is none {
       @saved.set(wanted)
     } else {
       @saved.change(newest => newest.apply_changes(known, wanted))

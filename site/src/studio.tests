@@ -60,6 +60,21 @@ test "a design outlasts a reload" {
   expect tab.value("Brand color") == "#0f766e" and is_drawn(tab, :dark, :card, Rgb(0x203040))
 }
 
+test "a design that an earlier release saved is opened, and doesn't come back once it's cleared" {
+  set_time_limit(120s)
+  tab = open_blank_tab()
+  earlier = `{"target":700,"pins":[[["dark","card"],{"red":32,"green":48,"blue":64}]]}`
+  tab.store(:local, "design", earlier)
+  tab.visit("/")
+  tab.click("Pine")
+  tab.reload()
+  expect is_drawn(tab, :dark, :card, Rgb(0x203040))
+  expect tab.value("Brand color") == "#0f766e" and tab.value("Contrast target") == "700"
+  tab.click("Start over")
+  tab.reload()
+  expect tab.is_disabled("Start over")
+}
+
 test "two tabs keep each other's pins" {
   (first, second) = (open_tab("/"), open_tab("/"))
   pin(first, :light, :page, "ivory")
@@ -75,18 +90,18 @@ test "a tab that missed another's changes keeps them when it makes its own" {
   // The other tab frees that pin, makes another and raises the target.
   var design = Design { target: 700 }
   design.set_pin(:dark, :card, Rgb(0x203040))
-  tab.store(:local, "design", json.encode(design), is_heard: false)
+  tab.store(:unsent, "design", json.encode(design), is_heard: false)
 
   tab.click("Pine")
   design.brand = Rgb(0x0f766e)
   expect shows_design(tab, design) and tab.is_disabled("Undo")
-  expect json.decode<Design>(try tab.stored(:local, "design")) == design
+  expect json.decode<Design>(try tab.stored(:unsent, "design")) == design
 }
 
 test "an open tab keeps its pins if what's saved is wiped without its hearing" {
   tab = open_tab("/")
   pin(tab, :dark, :card, "#203040")
-  tab.store(:local, "design", none, is_heard: false)
+  tab.store(:unsent, "design", none, is_heard: false)
   tab.click("Pine")
   tab.reload()
   expect is_drawn(tab, :dark, :card, Rgb(0x203040))
@@ -95,14 +110,14 @@ test "an open tab keeps its pins if what's saved is wiped without its hearing" {
 test "an open tab keeps its pins when it hears that what's saved was wiped" {
   tab = open_tab("/")
   pin(tab, :dark, :card, "#203040")
-  tab.store(:local, "design", none)
+  tab.store(:unsent, "design", none)
   expect is_drawn(tab, :dark, :card, Rgb(0x203040)) and tab.is_enabled("Undo")
 }
 
 test "the last pin stays free when a tab that missed its freeing saves" {
   tab = open_tab("/")
   pin(tab, :dark, :card, "#203040")
-  tab.store(:local, "design", json.encode(Design {}), is_heard: false)
+  tab.store(:unsent, "design", json.encode(Design {}), is_heard: false)
   tab.click("Pine")
   expect tab.is_visible("Clear pins (0)")
 }
@@ -119,10 +134,10 @@ test "a tab follows any design that's saved elsewhere, and keeps its own if ther
 
   tab = open_tab("/")
   tab.type("Pick role color", "#203040")
-  tab.store(:local, "design", text, is_heard: each(true, false))
+  tab.store(:unsent, "design", text, is_heard: each(true, false))
   tab.click("Pine")
   expected = Design { ..kept, brand: Rgb(0x0f766e) }
-  expect json.decode<Design>(try tab.stored(:local, "design")) == expected
+  expect json.decode<Design>(try tab.stored(:unsent, "design")) == expected
   expect is_drawn(tab, :light, :sidebar, Theme(expected, :light).color(:sidebar))
 }
 
@@ -146,16 +161,17 @@ test "saved and unsaved pins both outlast a wipe that makes room" {
   tab.set_storage_full(true)
   pin(tab, :dark, :card, "#203040")
   tab.set_storage_full(false)
-  tab.store(:local, "design", none, is_heard: each(true, false))
+  tab.store(:unsent, "design", none, is_heard: each(true, false))
   tab.click("Pine")
   tab.reload()
   expect tab.is_visible("Clear pins (2)")
 }
 
 test "the page still works if what's saved is damaged, or nothing can be saved" {
-  tab = open_blank_tab()
+  tab = open_tab("/")
+  tab.store(:unsent, "design", `{"target": 5}`)
   tab.store(:local, "design", `{"target": 5}`)
-  tab.visit("/")
+  tab.reload()
   expect shows_design(tab, Design {})
   tab.set_storage_full(true)
   tab.click("AAA")
@@ -237,7 +253,7 @@ test "a session of mixed steps agrees with a plain list of versions" {
   for step in steps {
     take_step(tab, edit model, step, rng.below(3), Rgb(u32(rng.below(0x1000000))))
     design = model.shown()
-    expect json.decode<Design>(tab.stored(:local, "design") else "\{}") == design
+    expect json.decode<Design>(tab.stored(:unsent, "design") else "\{}") == design
     for place, color in design.pins { expect is_drawn(tab, place.0, place.1, color) }
     expect tab.is_enabled("Undo") == (model.at > 0)
     expect tab.is_enabled("Redo") == (model.at < model.designs.size - 1)
