@@ -47,6 +47,13 @@ test "a typed color goes to the role that it was typed for" {
   expect shows_design(tab, design)
 }
 
+test "typing the color that a role already has pins it" {
+  tab = open_tab("/")
+  pin(tab, :light, :button, "#5b4bd6")
+  tab.click("Pine")
+  expect is_drawn(tab, :light, :button, Rgb(0x5b4bd6))
+}
+
 test "the inspector lists a role's pairings from either side" {
   tab = open_tab("/")
   pin(tab, :light, :field_text, "black")
