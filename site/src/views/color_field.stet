@@ -1,10 +1,12 @@
 // A color to pick or to type. Text that isn't a color changes nothing, and stays to be corrected.
 import ../rgb { Rgb }
 
+type Entry = settled | edited | refused
+
 // `on.pick` comes again and again while the picker is open, and `on.finish` once at the end.
 pub view ColorField(label: Str, color: Rgb, on.pick: Rgb, on.finish) {
   var typed = color.hex()
-  var is_refused = false
+  var entry = Entry.settled
 
   task follow_color {
     restart on color
@@ -12,15 +14,23 @@ pub view ColorField(label: Str, color: Rgb, on.pick: Rgb, on.finish) {
     show_color()
   }
 
-  fn show_color() { (@typed, @is_refused) = (color.hex(), false) }
+  fn show_color() { (@typed, @entry) = (color.hex(), :settled) }
 
   fn accept(text: Str) {
     if Rgb.parse(text) is some(picked) {
-      (@typed, @is_refused) = (picked.hex(), false)
+      (@typed, @entry) = (picked.hex(), :settled)
       on.pick(picked)
     } else {
-      @is_refused = true
+      @entry = :refused
     }
+  }
+
+  // The browser's change event won't do, since typing the color that a role has should still pin
+  // it.
+  fn finish_typing() {
+    if @entry != :edited { return }
+    accept(copy @typed)
+    on.finish()
   }
 
   <div class="color-field">
@@ -34,17 +44,16 @@ pub view ColorField(label: Str, color: Rgb, on.pick: Rgb, on.finish) {
     <input
       class="code"
       aria-label={label}
-      aria-invalid={if @is_refused { "true" }}
+      aria-invalid={if @entry == :refused { "true" }}
       autocomplete="off"
       spellcheck="false"
       value={edit @typed}
-      on.change={
-        accept(value)
-        on.finish()
-      }
+      on.input={@entry = :edited}
+      on.blur={finish_typing()}
+      on.keydown.enter={finish_typing()}
       on.keydown.escape={show_color()}
     />
-    if @is_refused {
+    if @entry == :refused {
       <p role="alert">"That isn't a solid color. Try #3b82f6, tomato or rgb(0 90 70)."</p>
     }
   </div>
