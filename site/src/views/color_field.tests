@@ -26,3 +26,10 @@ test "a role is pinned just when a color is typed and not taken back, however th
     }
   }
 }
+
+test "Ctrl+Z takes back a pin that has just been typed" {
+  tab = open_tab("/")
+  tab.type("Role color", "#112233")
+  for key in ["enter", "ctrl+z", "tab"] { tab.press(key) }
+  expect tab.is_visible("Clear pins (0)")
+}
