@@ -28,6 +28,44 @@ test "nothing is cut off in a narrow window, even with flags all over the sample
   }
 }
 
+test "the undo keys take back and repeat a change, from the control that made it" {
+  set_time_limit(120s)
+  tab = open_tab("/")
+  for (control, text) in [
+    ("Warmth of gray", "-50"),
+    ("Contrast target", "900"),
+    ("Pick brand color", "#112233"),
+    ("Pick role color", "#112233"),
+    ("Brand color", "#112233"),
+    ("Role color", "#112233"),
+    ("Role color", "navy"),
+  ] {
+    before = tab.value(control)
+    tab.type(control, text)
+    if control is "Brand color" | "Role color" { tab.press("enter") }
+    after = tab.value(control)
+    for key in ["ctrl+z", "ctrl+shift+z", "ctrl+z"] {
+      tab.press_in(control, key)
+      expect tab.value(control) == if key == "ctrl+z" { before } else { after }
+      expect tab.is_disabled("Start over") == (key == "ctrl+z")
+    }
+  }
+}
+
+// A browser has one history for all of a page's text, so Undo in one field can go on into another.
+test "undoing some typing leaves a pin where it is" {
+  set_time_limit(120s)
+  tab = open_tab("/")
+  tab.click(role(:tab, "Colors"))
+  pin(tab, :light, :link, "#112233")
+  (field, presses) = each(("Search", 12), ("Role color", 1), ("Brand color", 1))
+  tab.type(field, "red")
+  for _ in 0..presses { tab.press("ctrl+z") }
+  tab.click("In light")
+  expect tab.value("Role color") == "#112233" and tab.value("Pick role color") == "#112233"
+  expect tab.value("Brand color") == "#5b4bd6"
+}
+
 test "the page survives being used at random" {
   set_time_limit(120s)
   open_tab("/").run_random_steps(60)
