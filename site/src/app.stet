@@ -1,9 +1,9 @@
 import widgets/dialog
-import widgets/shortcuts
 import widgets/toasts
 import widgets/tooltips
 import ./sharing
 import ./studio
+import ./undo_keys
 import ./views/choices { Choices }
 import ./views/inspector { Inspector }
 import ./views/masthead { Masthead }
@@ -11,34 +11,15 @@ import ./views/preview { Preview }
 import ./views/results { Results }
 
 // These are studio's only public functions that can change a pin. The controls for the brand, the
-// warmth and the target reach none of them, and nor do the previews or the tables.
+// warmth and the target reach none of them, apart from the undo keys, and nor do the previews or
+// the tables.
 claim never uses studio.set_pin except [Inspector]
 claim never uses studio.replace_design except [Masthead, sharing.open_link]
-claim never uses studio.undo_step except [Masthead, run_command]
-claim never uses studio.redo_step except [Masthead, run_command]
-
-type Command = undo | redo
-
-const commands = [
-  shortcuts.Command { id: Command.undo, label: "Undo", keys: "mod+z" },
-  shortcuts.Command { id: Command.redo, label: "Redo", keys: "mod+shift+z" },
-]
-
-fn run_command(command: Command) {
-  match command {
-    :undo => studio.undo_step()
-    :redo => studio.redo_step()
-  }
-}
+claim never uses studio.undo_step except [Masthead, undo_keys.press]
+claim never uses studio.redo_step except [Masthead, undo_keys.press]
 
 view Page() {
-  var listener = shortcuts.Listener()
-
-  fn press(key: KeyEvent) {
-    if @listener.press(key, commands) is some(command) { run_command(command) }
-  }
-
-  <div class="studio" on.keydown={press(event)}>
+  <div class="studio" on.keydown={undo_keys.press(event)}>
     <Masthead/>
     <main>
       <div class="top"><Choices/></div>

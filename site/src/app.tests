@@ -60,7 +60,10 @@ test "undoing some typing leaves a pin where it is" {
   pin(tab, :light, :link, "#112233")
   (field, presses) = each(("Search", 12), ("Role color", 1), ("Brand color", 1))
   tab.type(field, "red")
-  for _ in 0..presses { tab.press("ctrl+z") }
+  for _ in 0..presses {
+    if tab.is_focused(field) { tab.press("ctrl+z") }
+  }
+
   tab.click("In light")
   expect tab.value("Role color") == "#112233" and tab.value("Pick role color") == "#112233"
   expect tab.value("Brand color") == "#5b4bd6"

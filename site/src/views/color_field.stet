@@ -1,5 +1,6 @@
 // A color to pick or to type. Text that isn't a color changes nothing, and stays to be corrected.
 import ../rgb { Rgb }
+import ../undo_keys
 
 type Entry = settled | edited | refused
 
@@ -25,6 +26,16 @@ pub view ColorField(label: Str, color: Rgb, on.pick: Rgb, on.finish) {
     }
   }
 
+  // The browser's own undo only drops the typing, or it could bring back an older color to pin.
+  fn note_input(kind: Str) {
+    if kind is "historyUndo" | "historyRedo" { show_color() } else { @entry = :edited }
+  }
+
+  // With no typing to take back, the undo keys act on the design.
+  fn press(key: KeyEvent) {
+    if @entry == :settled { undo_keys.press(KeyEvent { ..key, in_text_field: false }) }
+  }
+
   // The browser's change event won't do, since typing the color that a role has should still pin
   // it.
   fn finish_typing() {
@@ -48,7 +59,8 @@ pub view ColorField(label: Str, color: Rgb, on.pick: Rgb, on.finish) {
       autocomplete="off"
       spellcheck="false"
       value={edit @typed}
-      on.input={@entry = :edited}
+      on.input={note_input(event.input_type)}
+      on.keydown={press(event)}
       on.blur={finish_typing()}
       on.keydown.enter={finish_typing()}
       on.keydown.escape={show_color()}
