@@ -1,5 +1,5 @@
 import test_tabs { css, open_tab, wait }
-import ./helpers { is_drawn, pin }
+import ./helpers { inspect, is_drawn, pin }
 
 with test_tabs
 
@@ -35,4 +35,14 @@ test "a theme's verdict leads to a failure, and that leads to its pin" {
   expect tab.value(css("#inspector select")) == "link"
   tab.click("Go to that pin")
   expect tab.value(css("#inspector select")) == "card" and tab.value("Role color") == "#cccccc"
+}
+
+test "a failure leads to its own pin, even if another pin causes more" {
+  tab = open_tab("/")
+  tab.click("AAA")
+  pin(tab, :light, :button, "#777")
+  pin(tab, :light, :link, "#ccc")
+  inspect(tab, :light, :button_text)
+  tab.click("Go to that pin")
+  expect tab.value(css("#inspector select")) == "button"
 }
