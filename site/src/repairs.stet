@@ -6,12 +6,13 @@ import ./rgb { Rgb }
 import ./roles { Role }
 import ./theme { Theme }
 
-// The pin whose removal would leave the fewest failures, if that's fewer than there are now.
-pub fn costliest_pin(theme: Theme) -> Role? {
-  if failures(theme).is_empty() { return none }
-  costs = Role.all.map(role => (role, cost_of(theme, role)))
-  (role, cost) = try costs.max_by(pair => pair.1)
-  if cost > 0 { role } else { none }
+// The pin whose removal would leave `failing` in the fewest failures. It has to help both that role
+// and the theme as a whole.
+pub fn costliest_pin(theme: Theme, failing: Role) -> Role? {
+  suspects = Role.all.filter(role => cost_of(theme, role) > 0)
+  outcomes = suspects.map(role => (role, failures_of(with_pin(theme, role, none), failing)))
+  (pin, left) = try outcomes.min_by(outcome => outcome.1)
+  if left < failures_of(theme, failing) { pin } else { none }
 }
 
 // How many more pairings fail because this role is pinned.
@@ -30,8 +31,16 @@ pub fn better_pin(theme: Theme, role: Role) -> Rgb? {
   shades.first_where(shade => failures_with(theme, role, shade) <= goal)
 }
 
+fn failures_of(theme: Theme, role: Role) -> Int {
+  failures(theme).count(failure => failure.involves(role))
+}
+
 fn failures_with(theme: Theme, role: Role, pin: Rgb?) -> Int {
+  failures(with_pin(theme, role, pin)).size
+}
+
+fn with_pin(theme: Theme, role: Role, pin: Rgb?) -> Theme {
   var design = copy theme.design
   design.set_pin(theme.mode, role, pin)
-  failures(Theme(design, theme.mode)).size
+  Theme(design, theme.mode)
 }

@@ -9,19 +9,19 @@ fn pinning(pins: [(Role, u32)]) -> Theme {
 
 test "faint text is offered the lightest gray that passes" {
   theme = pinning([(:field, 0xffffff), (:placeholder, 0xaaaaaa)])
-  expect costliest_pin(theme) == :placeholder
+  expect costliest_pin(theme, :field) == :placeholder
   expect cost_of(theme, :placeholder) == 1 and cost_of(theme, :field) == 0
   expect better_pin(theme, :placeholder) == Rgb(0x767676)
 }
 
 test "a pinned surface is blamed for the free text that fails on it" {
   theme = pinning([(:card, 0x1e293b), (:sidebar, 0x000000)])
-  expect costliest_pin(theme) == :card and cost_of(theme, :link) == 0
+  expect costliest_pin(theme, :link) == :card and cost_of(theme, :link) == 0
   expect failures_with(theme, :card, try better_pin(theme, :card)) == 0
 }
 
 test "no pin is blamed if nothing fails" {
-  expect costliest_pin(pinning([(:sidebar, 0x000000)])) is none
+  expect costliest_pin(pinning([(:sidebar, 0x000000)]), :sidebar_text) is none
 }
 
 test "freeing the pin that's blamed for a role mends one of that role's pairings" {
@@ -35,7 +35,7 @@ test "freeing the pin that's blamed for a role mends one of that role's pairings
 
     theme = Theme(design, :light)
     for role in failures(theme).flat_map(failure => [failure.role, failure.surface]) {
-      pin = costliest_pin(theme) else {
+      pin = costliest_pin(theme, role) else {
         expect design.pins.size > 1
         continue
       }
