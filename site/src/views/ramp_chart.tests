@@ -1,4 +1,4 @@
-import test_tabs { css, open_tab }
+import test_tabs { css, open_tab, role, wait }
 import ../rgb { Rgb }
 import ./helpers { pin, styled }
 
@@ -26,4 +26,12 @@ test "every role has a marker in each theme, until it's pinned" {
   expect tab.count(css(".marker")) == 66
   pin(tab, :light, :chart, "orange")
   expect tab.count(css(".marker")) == 65 and tab.count(css(".above .marker")) == 32
+}
+
+test "the keyboard can find out a shade's hex" {
+  tab = open_tab("/")
+  tab.press_in("Danger text in light: Red 540", "tab")
+  tab.press("end")
+  wait(1s)
+  expect tab.texts(role(:tooltip)) == ["Red 1000: #000000"]
 }
