@@ -69,6 +69,17 @@ test "undoing some typing leaves a pin where it is" {
   expect tab.value("Brand color") == "#5b4bd6"
 }
 
+// A flag is left out, since the table of pairings has all that its tooltip says.
+test "whatever has a tooltip can take the focus" {
+  set_time_limit(120s)
+  tab = open_tab("/")
+  pin(tab, :light, :link, "white")
+  for name in ["Ramps", "Colors", "Pairings"] {
+    tab.press_in(role(:tab, name), "enter")
+    expect tab.count(css("[data-tip]:not(button, [tabindex], .flag)")) == 0
+  }
+}
+
 test "the page survives being used at random" {
   set_time_limit(120s)
   open_tab("/").run_random_steps(60)
