@@ -12,6 +12,9 @@ h3 { align-self: center; margin: 0; font-size: 0.875rem }
   outline-offset: -1px;
 }
 
+/* The two rings show on any shade, and are inside it so that the strip doesn't clip them. */
+.strip :focus-visible { outline: 2px solid #000; outline-offset: -2px; box-shadow: inset 0 0 0 4px #fff }
+
 .side-icon { display: flex; font-size: 0.8rem }
 .side-icon.above { align-items: end }
 

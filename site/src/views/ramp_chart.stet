@@ -1,4 +1,5 @@
 // Each ramp as a strip, with the light theme's roles stacked above it and the dark theme's below.
+import widgets/list_keys
 import ../families { Family }
 import ../origins
 import ../ramp { Level, darkest, shade_number }
@@ -9,6 +10,7 @@ import ../theme { Theme }
 import ./preview { ModeIcon }
 
 const levels_per_column = 5
+const column_count = darkest / levels_per_column + 1
 
 pub view RampChart() {
   <p class="muted">
@@ -30,13 +32,35 @@ pub view RampChart() {
   }
 }
 
+// A strip is one stop for Tab, and the arrow keys go along it.
 view Strip(family: Family) {
-  <div class="track strip">
-    for level in 0..=darkest by levels_per_column {
+  var current: Size = column_count / 2
+
+  fn press(key: KeyEvent) {
+    move = list_keys.move_for(key.key, :row) else return
+    column = list_keys.item_after(move, @current, column_count, :stop, _ => true) else return
+    key.prevent_default()
+    Window.focus("shade-{family.name}-{column}")
+  }
+
+  <div
+    class="track strip"
+    role="group"
+    aria-label="{family.title} shades"
+    on.keydown={press(event)}
+  >
+    for column in 0..column_count {
+      level = column * levels_per_column
       color = studio.ramps.get(family).shades[level]
+      label = "{family.title} {shade_number(level)}: {color.hex()}"
       <i
-        data-tip="{family.title} {shade_number(level)}: {color.hex()}"
+        id="shade-{family.name}-{column}"
+        role="img"
+        tabindex={if column == @current { 0 } else { -1 }}
+        aria-label={label}
+        data-tip={label}
         style.background-color="{color.css()}"
+        on.focus={@current = column}
       ></i>
     }
   </div>

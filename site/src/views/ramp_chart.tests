@@ -34,4 +34,8 @@ test "the keyboard can find out a shade's hex" {
   tab.press("end")
   wait(1s)
   expect tab.texts(role(:tooltip)) == ["Red 1000: #000000"]
+  for key in ["home", "right", "right", "left"] { tab.press(key) }
+  expect tab.name_of(css(":focus")).starts_with("Red 25: #")
+  tab.press("tab")
+  expect tab.count(css(".marker:focus")) == 1
 }
