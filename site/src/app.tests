@@ -13,6 +13,19 @@ test "on a phone, the inspector opens clear of the part that was tapped" {
   expect not tab.is_visible(css("#inspector"))
 }
 
+test "in a narrow window, Tab doesn't take the focus under the inspector" {
+  set_time_limit(120s)
+  tab = open_tab("/")
+  tab.resize(390, 800)
+  tab.press_in("Page in light: Gray 35", "enter")
+  tab.focus(role(:tab, "Ramps"))
+  for _ in 0..40 {
+    tab.press("tab")
+    if tab.count(css(".marker:focus")) == 0 { continue }
+    expect not tab.bounding_box(css(":focus")).overlaps(tab.bounding_box(css("#inspector")))
+  }
+}
+
 test "nothing is cut off in a narrow window, even with flags all over the sample" {
   set_time_limit(120s)
   tab = open_tab("/")
