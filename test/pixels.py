@@ -119,21 +119,16 @@ def click_and_hold(tab, selector):
     tab.wait_for(f"document.querySelector({selector!r}).matches('.selected:hover:active')")
 
 
-def resize(tab, width, height, pixel_ratio=1):
-    size = {"width": width, "height": height, "deviceScaleFactor": pixel_ratio}
-    tab.call("Emulation.setDeviceMetricsOverride", mobile=False, **size)
-
-
 def look_at(browser, address, scene):
     """Returns a scene's exported JSON, and what its previews' parts look like."""
     with browser.new_tab() as tab:
-        resize(tab, scene.width, 800)
+        tab.resize(scene.width, 800)
         tab.set_media(scene.media)
         open_design(tab, address, scene.design)
         report = json.loads(download(tab, "JSON", "theme.json"))
 
         bottom = tab.run("document.querySelector('.previews').getBoundingClientRect().bottom")
-        resize(tab, scene.width, math.ceil(bottom), PIXEL_RATIO)
+        tab.resize(scene.width, math.ceil(bottom), PIXEL_RATIO)
         if scene.pressed:
             click_and_hold(tab, scene.pressed)
         png = tab.call("Page.captureScreenshot", optimizeForSpeed=True)["data"]

@@ -74,6 +74,10 @@ class Tab:
     def wait_for(self, script):
         wait_until(lambda: self.run(f"Boolean({script})"), script)
 
+    def resize(self, width, height, pixel_ratio=1):
+        size = {"width": width, "height": height, "deviceScaleFactor": pixel_ratio}
+        self.call("Emulation.setDeviceMetricsOverride", mobile=False, **size)
+
     def set_media(self, features):
         listed = [{"name": name, "value": value} for name, value in features.items()]
         self.call("Emulation.setEmulatedMedia", features=listed)
