@@ -1,33 +1,25 @@
 #!/usr/bin/env python3
-"""Tabs through the whole page in both directions, and expects to see each control on the way."""
+"""Takes the focus through the whole page and back, and expects to see each control on the way."""
 
 from support.chromium import launch
 from support.theme_maker import Design, click, open_design, serve_site
 
 # The choices stay at the top of the first, and the inspector covers the bottom of the second.
 SIZES = [(1280, 720), (390, 800)]
-SHIFT = 8
 
-# This is more than the page has stops for Tab.
-PRESSES = 150
+# This calls focus(), which scrolls as Tab does. A thousand real presses would take over a minute.
+HIDDEN_CONTROLS = """(() => {
+    const controls = [...document.querySelectorAll('button, input, select, [role=img]')]
+        .filter(control => control.tabIndex >= 0 && !control.disabled && control.checkVisibility())
+    if (controls.length < 100) throw Error(`only ${controls.length} controls were found`)
 
-# The focused control's name, if its middle is covered or outside the window.
-HIDDEN_CONTROL = """(() => {
-    const control = document.activeElement
-    if (!control.matches('button, input, select, [role=img]')) return null
-    const box = control.getBoundingClientRect()
-    const onTop = document.elementFromPoint(box.x + box.width / 2, box.y + box.height / 2)
-    return control.contains(onTop) ? null : control.ariaLabel ?? control.textContent
+    return [...controls, ...controls.toReversed()].flatMap(control => {
+        control.focus()
+        const box = control.getBoundingClientRect()
+        const onTop = document.elementFromPoint(box.x + box.width / 2, box.y + box.height / 2)
+        return control.contains(onTop) ? [] : [control.ariaLabel ?? control.textContent]
+    })
 })()"""
-
-
-def hidden_controls(tab):
-    for modifiers in [0] * PRESSES + [SHIFT] * PRESSES:
-        for kind in ["keyDown", "keyUp"]:
-            key = {"key": "Tab", "windowsVirtualKeyCode": 9, "modifiers": modifiers}
-            tab.call("Input.dispatchKeyEvent", type=kind, **key)
-        if name := tab.run(HIDDEN_CONTROL):
-            yield name
 
 
 def main():
@@ -39,7 +31,7 @@ def main():
             tab.resize(width, height)
             for panel in ["Ramps", "Colors", "Pairings"]:
                 click(tab, panel)
-                if hidden := list(hidden_controls(tab)):
+                if hidden := tab.run(HIDDEN_CONTROLS):
                     problems.append(f"{panel} at {width} hides {len(hidden)}, such as {hidden[0]}")
 
     if problems:

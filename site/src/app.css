@@ -18,11 +18,15 @@ main { display: grid; grid-template-columns: minmax(0, 1fr) 312px; gap: 16px 20p
 @media (width >= 1120px) and (height >= 720px) {
   main { --inspector-top: 118px }
   .top { position: sticky; top: 0; z-index: 5; border-radius: 0 0 14px 14px; background: var(--background) }
+
+  /* Whatever takes the focus is scrolled clear of the choices, and below, of the inspector. */
+  main :global(:not(.top *, #inspector, #inspector *)) { scroll-margin-top: var(--inspector-top) }
 }
 
 @media (width < 1000px) {
   .studio { padding-inline: 14px }
   .studio:has(:global(#inspector.open)) { padding-bottom: 50dvh }
+  .studio:has(:global(#inspector.open)) main :global(:not(#inspector, #inspector *)) { scroll-margin-bottom: 50dvh }
   main { grid-template-columns: minmax(0, 1fr) }
   .beside { display: contents }
 }
