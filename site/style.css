@@ -5,6 +5,9 @@
 
 :root { --font-size: 14px; --mono: ui-monospace, "SF Mono", Menlo, Consolas, "Liberation Mono", monospace }
 
+/* A device's high contrast mustn't replace the colors that are there to be judged or chosen. */
+[style*="background-color"], [type=range] { forced-color-adjust: none }
+
 .chip-of-color {
   display: inline-block;
   flex: none;
