@@ -100,3 +100,10 @@ pub proof fn one_surface_never_fails(theme: Theme, role: Role, surface: Role) {
 
   contrast.black_or_white_is_readable(theme.color(surface))
 }
+
+// At any target, such a role can only fail if that very surface is pinned.
+pub proof fn one_free_surface_never_fails(theme: Theme, role: Role, surface: Role) {
+  require role.is_checked() and not theme.is_pinned(role) and sits_on(role) == [surface]
+  require not theme.is_pinned(surface)
+  claim measure(theme, role, surface).passes()
+}

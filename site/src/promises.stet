@@ -6,8 +6,9 @@ import ./rgb { Rgb, black, white }
 import ./roles { Role, sits_on }
 import ./swatch { Swatch }
 
-// A pinned role has exactly its pin's color. Any other text or mark is readable wherever it sits,
-// unless no shade of its ramp would be, not even white or black.
+// A pinned role has exactly its pin's color. Any other surface leaves room for white or black text.
+// Any other text or mark is readable wherever it sits, unless no shade of its ramp would be, not
+// even white or black.
 pub spec fn keeps_rules(
   design: Design,
   mode: Mode,
@@ -16,6 +17,10 @@ pub spec fn keeps_rules(
   settled: [Swatch],
 ) -> Bool {
   if design.pinned(mode, role) is some(pin) { return swatch.color == pin }
+  if role.kind == :surface {
+    return contrast.ratio(swatch.color, swatch.wish.tone.strongest_ink) >= design.target
+  }
+
   if not role.is_checked() or is_readable(design, role, swatch.color, settled) { return true }
   not is_readable(design, role, white, settled)
     and not is_readable(design, role, black, settled)
