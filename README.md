@@ -18,6 +18,22 @@ only in Chromium.
     stet test --thorough --scripts   # needs Chromium, and Python 3.10 or later
     stet release                     # writes site/dist, to serve at the top of a site
 
+## Questions for the owner
+
+1. **Should text have a role for each surface that it's on?** The link, the card's two texts, the
+   success and danger texts and the edges each have one color for several surfaces. So about half of
+   all colors cause a flagged failure at 4.5 if they're pinned on a card, a table header, a selected
+   row, or a success or danger pill. More roles would mend that, and add names to every export.
+2. **When no shade suits all of a role's surfaces, should it pass on as many as it can?** Now it
+   takes the shade whose weakest pairing is strongest. With a dark card on a light page, the link
+   has 3.3 to 4 and fails on all three surfaces. It could pass on two, and be fainter on the third.
+3. **Should Start over and Clear pins ask first?** Now they don't, and Undo takes them back. But the
+   undo history ends at a reload, or at a change in another tab.
+4. **Should each pin be saved by itself?** Now the design is one saved value. If two tabs save within
+   about 5 ms, one change is lost. And if a tab's save fails and another tab then saves, the first
+   shows its warning and can't save again, so its work has to be carried over by a link. A record
+   for each pin would avoid that, but needs a new saved format.
+
 ## The rules
 
 1. Every text and background pairing in the preview meets the target after rounding, or is plainly
@@ -32,6 +48,8 @@ Where SPEC.md leaves things open, the page does this:
 - Edges, the focus ring and the chart are checked too, at 3 to 1. A card's border isn't checked.
 - A pin belongs to one theme, and has to be opaque. It never moves the surfaces under it, so pinned
   text that's too faint fails.
+- A typed color is pinned on Enter or on leaving the field, even if the role had that color already.
+  Until then, Escape or Ctrl+Z drops it. To hold a role's present color without typing, use Pin.
 - A surface that isn't pinned moves to make room for its text, so a button may not be exactly the
   brand's color. Pin it if it has to be.
 - If no shade suits all of a role's surfaces, as for a link on a light page and a dark card, it
@@ -40,6 +58,8 @@ Where SPEC.md leaves things open, the page does this:
   and forgets its undo history.
 - If the saved design is wiped or damaged, an open tab keeps its own, and saves it at its next
   change.
+- A design that was saved before the page used Stet's `:unsent` area is opened until there's a newer
+  one. A release from before then doesn't see later changes.
 
 ## What's proved
 
@@ -50,13 +70,14 @@ rules out a panic, and none says what the browser draws.
 
 - A theme with no pins has no failing pairing. (pairings.stet)
 - Text that isn't pinned meets the target on every surface listed for it, unless no shade of its
-  ramp would, not even white or black. With one surface and a target up to 4.5, it always does.
-  (promises.stet, pairings.stet)
+  ramp would, not even white or black. With one surface, it always does if that surface isn't
+  pinned, or the target is at most 4.5. (promises.stet, pairings.stet)
+- On a surface that isn't pinned, white or black meets the target. (promises.stet)
 - Every listed pairing is measured. The failures are just the text that's below the target, and the
   edges and shapes below 3 to 1. That the list matches what the preview draws is only tested.
   (pairings.stet)
-- The search along a ramp gives the nearest shade that passes, or else the best there is.
-  (fitting.stet)
+- The search along a ramp gives the nearest shade that passes, or else the best there is. That a
+  theme uses that very shade is only tested. (fitting.stet)
 
 The proofs go by the page's own contrast function. It's proved to round down, but its agreement
 with WCAG's formula is only tested, to within a millionth.
@@ -68,8 +89,9 @@ with WCAG's formula is only tested, to within a millionth.
 - Setting the page's brand, warmth or target changes that choice alone, and keeps every pin. Both
   themes are always worked out from the design as it now is. (studio.stet)
 - Only the inspector can reach `set_pin`. Only the masthead, a link and the undo keys can reach the
-  functions that replace the design. A function that's added to studio.stet needs a claim of its
-  own, and what each control passes is only tested. (app.stet)
+  public functions that replace the design. Another tab's save replaces it too. That's only tested,
+  as are what Undo restores and what each control passes. A function that's added to studio.stet
+  needs a claim of its own. (app.stet)
 - Merging a tab's changes into the saved design keeps every pin that the tab didn't change. That a
   save uses this merge is only tested. (design.stet)
 
@@ -96,8 +118,11 @@ The claims in studio.stet and app.stet rely on Stet's experimental model of a pa
 - The colors and pairings in the CSS and the Markdown read back as the report's, and the JSON's
   verdicts agree with WCAG's formula when they're worked out again from its hex colors.
 - Sessions that mix choices, pins, undo, redo and reloads agree with a plain list of versions.
-- Pins outlast a second tab, a tab that missed a save, and storage that's full or wiped. Browsers
-  have no lock on this storage, so of two saves within a few milliseconds, one may be lost.
+- Pins outlast a second tab and a tab that missed a save, within the limits of question 4. An open
+  tab keeps them if storage is full, wiped or damaged.
+- The design outlasts a browser that's killed. (test/crash.py)
+- The focused control stays in sight, and forced colors leave the swatches and sliders alone.
+  (test/focus.py, test/forced_colors.py)
 - Ramps darken steadily and keep their hue, and colors and links read back as they were written.
 - The advice about pins, the controls, the tables, the ramp chart, and narrow windows.
 
@@ -113,8 +138,8 @@ and theme.stet settles them in order. The page's state is in studio.stet, select
 sharing.stet, and views/ draws it. To add a role, give it a row in each table of roles.stet and in
 recipes.stet, and draw it in views/sample.stet.
 
-The page uses Stet's look, data_table, code_view, undo, icons, tabs, dialog, toasts, tooltips and
-shortcuts. It leaves out these parts:
+The page uses Stet's look, data_table, code_view, undo, icons, tabs, dialog, toasts, tooltips,
+shortcuts and list_keys. It leaves out these parts:
 
 - `palette` and extra/themed have fixed roles and minimums, and no pins, so they can't make the
   previews.
