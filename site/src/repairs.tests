@@ -24,29 +24,26 @@ test "no pin is blamed if nothing fails" {
   expect costliest_pin(pinning([(:sidebar, 0x000000)]), :sidebar_text) is none
 }
 
-test "freeing the pin that's blamed for a role mends one of that role's pairings" {
-  set_time_limit(120s)
-  var rng = random.new(1)
-  for round in 0..60 {
-    var design = Design { target: if round % 3 == 0 { 700 } else { 450 } }
-    for _ in 0..=round % 5 {
-      design.set_pin(:light, Role.all[rng.below(Role.all.size)], Rgb(u32(rng.below(0x1000000))))
+test "freeing the pin that's blamed for a role mends one of that role's pairings" (seed: u64) {
+  var rng = random.new(seed)
+  var design = Design { target: if rng.below(3) == 0 { 700 } else { 450 } }
+  for _ in 0..=rng.below(6) {
+    design.set_pin(:light, Role.all[rng.below(Role.all.size)], Rgb(u32(rng.below(0x1000000))))
+  }
+
+  theme = Theme(design, :light)
+  for role in failures(theme).flat_map(failure => [failure.role, failure.surface]) {
+    pin = costliest_pin(theme, role) else {
+      expect design.pins.size > 1
+      continue
     }
 
-    theme = Theme(design, :light)
-    for role in failures(theme).flat_map(failure => [failure.role, failure.surface]) {
-      pin = costliest_pin(theme, role) else {
-        expect design.pins.size > 1
-        continue
-      }
-
-      var freed = copy design
-      freed.set_pin(:light, pin, none)
-      after = Theme(freed, :light)
-      expect failures(after).size < failures(theme).size
-      expect failures(theme).any(failure => {
-        failure.involves(role) and pairings.measure(after, failure.role, failure.surface).passes()
-      })
-    }
+    var freed = copy design
+    freed.set_pin(:light, pin, none)
+    after = Theme(freed, :light)
+    expect failures(after).size < failures(theme).size
+    expect failures(theme).any(failure => {
+      failure.involves(role) and pairings.measure(after, failure.role, failure.surface).passes()
+    })
   }
 }
