@@ -1,7 +1,7 @@
 # Light and Dark Theme Maker
 
 Choose a brand color, a warmth of gray and a contrast target. The page builds ramps of shades,
-gives 33 roles a color in a light and a dark theme, and dresses a sample application in both.
+gives 40 roles a color in a light and a dark theme, and dresses a sample application in both.
 
 - **Pin** a role by clicking it in a preview and choosing a color. What sits on it moves to stay
   readable. Try a dark sidebar in the light theme.
@@ -18,28 +18,32 @@ only in Chromium.
     stet test --thorough --scripts   # needs Chromium, and Python 3.10 or later
     stet release                     # writes site/dist, to serve at the top of a site
 
-## Questions for the owner
-
-1. **Should text have a role for each surface that it's on?** The link, the card's two texts, the
-   success and danger texts and the edges each have one color for several surfaces. So about half of
-   all colors cause a flagged failure at 4.5 if they're pinned on a card, a table header, a selected
-   row, or a success or danger pill. More roles would mend that, and add names to every export.
-2. **When no shade suits all of a role's surfaces, should it pass on as many as it can?** Now it
-   takes the shade whose weakest pairing is strongest. With a dark card on a light page, the link
-   has 3.3 to 4 and fails on all three surfaces. It could pass on two, and be fainter on the third.
-3. **Should Start over and Clear pins ask first?** Now they don't, and Undo takes them back. But the
-   undo history ends at a reload, or at a change in another tab.
-4. **Should each pin be saved by itself?** Now the design is one saved value. If two tabs save within
-   about 5 ms, one change is lost. And if a tab's save fails and another tab then saves, the first
-   shows its warning and can't save again, so its work has to be carried over by a link. A record
-   for each pin would avoid that, but needs a new saved format.
-
 ## The rules
 
 1. Every text and background pairing in the preview meets the target after rounding, or is plainly
    marked as failing.
 2. Pinned colors never move.
-3. Both themes export exactly the same role names.
+3. Both themes export exactly the same 40 role names.
+4. Text that isn't pinned meets the target whenever white or black would on its surface. So at a
+   target up to 4.5 it never fails, whatever else is pinned.
+
+Each text role sits on one surface, and pinning a table header, a selected row or a pill changes only
+the text that's on it. These roles follow another's pin, in the same theme:
+
+| Role | Sits on | Follows the pin of |
+|-|-|-|
+| table-header-text | table header | card-muted-text, else muted-text |
+| selected-row-text | selected row | card-text, else text |
+| selected-row-muted-text | selected row | card-muted-text, else muted-text |
+| card-link | card | link |
+| selected-row-link | selected row | card-link, else link |
+| card-success-text | card | success-text |
+| card-danger-text | card | danger-text |
+
+Unless it's pinned itself, each has exactly that pin's color if that meets the target on its own
+surface. Otherwise it takes a readable shade of the pin, except that the last two go back to green
+and red. With no pin to follow, it takes a shade of gray, the brand, green or red that suits its
+surface.
 
 Where SPEC.md leaves things open, the page does this:
 
@@ -52,8 +56,11 @@ Where SPEC.md leaves things open, the page does this:
   Until then, Escape or Ctrl+Z drops it. To hold a role's present color without typing, use Pin.
 - A surface that isn't pinned moves to make room for its text, so a button may not be exactly the
   brand's color. Pin it if it has to be.
-- If no shade suits all of a role's surfaces, as for a link on a light page and a dark card, it
-  takes the shade whose weakest pairing is strongest, even if that fails on all of them.
+- Only the edges and the focus ring have two surfaces. If no shade suits both, they take the shade
+  whose weakest pairing is strongest, even if that fails on both.
+- Start over and Clear pins don't ask first. Undo takes them back, until a reload or a change in
+  another tab.
+- The design is one saved value, so if two tabs save within about 5 ms, one change may be lost.
 - A tab that missed another's changes, as a frozen one can, takes them in at its own next change,
   and forgets its undo history.
 - If the saved design is wiped or damaged, an open tab keeps its own, and saves it at its next
@@ -118,8 +125,8 @@ The claims in studio.stet and app.stet rely on Stet's experimental model of a pa
 - The colors and pairings in the CSS and the Markdown read back as the report's, and the JSON's
   verdicts agree with WCAG's formula when they're worked out again from its hex colors.
 - Sessions that mix choices, pins, undo, redo and reloads agree with a plain list of versions.
-- Pins outlast a second tab and a tab that missed a save, within the limits of question 4. An open
-  tab keeps them if storage is full, wiped or damaged.
+- Pins outlast a second tab and a tab that missed a save, unless two save at once. An open tab
+  keeps them if storage is full, wiped or damaged.
 - The design outlasts a browser that's killed. (test/crash.py)
 - The focused control stays in sight, and forced colors leave the swatches and sliders alone.
   (test/focus.py, test/forced_colors.py)
@@ -144,5 +151,5 @@ shortcuts and list_keys. It leaves out these parts:
 - `palette` and extra/themed have fixed roles and minimums, and no pins, so they can't make the
   previews.
 - A dialog's `Sheet` is modal, and the previews have to stay clickable behind a phone's inspector.
-- A combobox or a menu would add little to a plain select of 33 roles in groups.
+- A combobox or a menu would add little to a plain select of 40 roles in groups.
 - extra/panes would let the previews differ in width, and they're meant to be compared.
