@@ -43,6 +43,14 @@ test "each of the stylesheet's three rules declares the same names" (design: Des
   expect declared == names + names + names
 }
 
+test "the default design has 40 names and 29 passing pairings in each theme" {
+  report = Report(Design {})
+  for mode in Mode.all {
+    expect report.theme(mode).colors.size == 40
+    expect report.theme(mode).pairings.map(pairing => pairing.passes) == List.filled(29, true)
+  }
+}
+
 test "WCAG's formula agrees with each verdict, going by the JSON alone" (
   design: Design,
   mode: Mode,

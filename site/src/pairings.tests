@@ -11,9 +11,9 @@ test "with no pins, all 29 pairings pass" (brand: Rgb, warmth: Warmth, target: T
   expect all(Theme(Design { brand, warmth, target }, mode)).count(pairing => pairing.passes()) == 29
 }
 
-test "a pinned link fails only on the surfaces where it's too faint" {
+test "a pinned link that's too faint fails on the page alone" {
   // This gray has 4.88 on white, which is enough for the card but not for the two darker surfaces.
-  expect failing_titles(450, :link, 0x717171) == ["Link on page", "Link on selected row"]
+  expect failing_titles(450, :link, 0x717171) == ["Link on page"]
 }
 
 test "a middle gray can carry text at 4.5, but not at 7" {
@@ -21,9 +21,22 @@ test "a middle gray can carry text at 4.5, but not at 7" {
   expect failing_titles(700, :button, 0x777777) == ["Button text on button"]
 }
 
-test "no link suits both a light page and a dark card, though the card's own text does" {
-  expect failing_titles(450, :card, 0x1e293b)
-    == ["Link on page", "Link on card", "Link on selected row"]
+test "a dark card on a light page gets links of its own" {
+  expect failing_titles(450, :card, 0x1e293b).is_empty()
+}
+
+test "an edge that can't suit both its surfaces makes its weakest pairing as strong as it can" {
+  var design = Design {}
+  for role in [Role.page, :field] { design.set_pin(:light, role, Rgb(0xaaaaaa)) }
+  design.set_pin(:light, :card, Rgb(0x444444))
+  theme = Theme(design, :light)
+  for role in [Role.button_edge, :field_edge, :focus_ring] {
+    best = theme.swatch(role).wish.ramp.shades
+      .map(shade => min(contrast.ratio(shade, Rgb(0xaaaaaa)), contrast.ratio(shade, Rgb(0x444444))))
+      .max()
+    failing = failures(theme).filter(failure => failure.role == role)
+    expect failing.map(failure => failure.ratio()).min() == best
+  }
 }
 
 test "any page can be pinned at 4.5 without its text failing" (page: Rgb, mode: Mode) {

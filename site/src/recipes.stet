@@ -18,39 +18,46 @@ type Recipe =
   | button_state(Int)  // So many levels from the button.
 
 table recipe(role: Role) -> Recipe {
-  :page                => :shade(:gray, 7, 182)
-  :text                => :shade(:gray, 178, 12)
-  :muted_text          => :shade(:gray, 112, 74)
-  :card                => :offset(:page, -6, -10)
-  :table_header        => :offset(:card, 7, -7)
-  :selected_row        => :highlight(:brand, :card, 12, -13)
-  :border              => :offset(:card, 24, -19)
-  :card_text           => :like(:text, 178, 12)
-  :card_muted_text     => :like(:muted_text, 112, 74)
-  :sidebar             => :offset(:page, 8, 5)
-  :sidebar_text        => :like(:text, 140, 54)
-  :current_item        => :highlight(:brand, :sidebar, 17, -32)
-  :current_item_text   => :shade(:brand, 156, 22)
-  :button              => :brand_fill
-  :button_text         => :shade(:brand, 186, 0)
-  :hovered_button      => :button_state(11)
-  :hovered_button_text => :like(:button_text, 186, 0)
-  :pressed_button      => :button_state(22)
-  :pressed_button_text => :like(:button_text, 186, 0)
-  :button_edge         => :offset(:button, 0, 0)
-  :field               => :offset(:card, -2, 7)
-  :field_edge          => :shade(:gray, 76, 124)
-  :field_text          => :like(:text, 178, 12)
-  :placeholder         => :like(:muted_text, 92, 96)
-  :success             => :highlight(:green, :card, 17, -20)
-  :success_text        => :shade(:green, 120, 52)
-  :warning             => :highlight(:amber, :card, 19, -22)
-  :warning_text        => :shade(:amber, 118, 44)
-  :danger              => :highlight(:red, :card, 17, -18)
-  :danger_text         => :shade(:red, 108, 58)
-  :link                => :shade(:brand, 106, 58)
-  :focus_ring          => :shade(:brand, 90, 68)
-  :chart               => :shade(:brand, 76, 84)
+  :page                    => :shade(:gray, 7, 182)
+  :text                    => :shade(:gray, 178, 12)
+  :muted_text              => :shade(:gray, 112, 74)
+  :card                    => :offset(:page, -6, -10)
+  :table_header            => :offset(:card, 7, -7)
+  :selected_row            => :highlight(:brand, :card, 12, -13)
+  :border                  => :offset(:card, 24, -19)
+  :card_text               => :like(:text, 178, 12)
+  :card_muted_text         => :like(:muted_text, 112, 74)
+  :table_header_text       => :like(:card_muted_text, 112, 74)
+  :selected_row_text       => :like(:card_text, 178, 12)
+  :selected_row_muted_text => :like(:card_muted_text, 112, 74)
+  :sidebar                 => :offset(:page, 8, 5)
+  :sidebar_text            => :like(:text, 140, 54)
+  :current_item            => :highlight(:brand, :sidebar, 17, -32)
+  :current_item_text       => :shade(:brand, 156, 22)
+  :button                  => :brand_fill
+  :button_text             => :shade(:brand, 186, 0)
+  :hovered_button          => :button_state(11)
+  :hovered_button_text     => :like(:button_text, 186, 0)
+  :pressed_button          => :button_state(22)
+  :pressed_button_text     => :like(:button_text, 186, 0)
+  :button_edge             => :offset(:button, 0, 0)
+  :field                   => :offset(:card, -2, 7)
+  :field_edge              => :shade(:gray, 76, 124)
+  :field_text              => :like(:text, 178, 12)
+  :placeholder             => :like(:muted_text, 92, 96)
+  :success                 => :highlight(:green, :card, 17, -20)
+  :success_text            => :shade(:green, 120, 52)
+  :warning                 => :highlight(:amber, :card, 19, -22)
+  :warning_text            => :shade(:amber, 118, 44)
+  :danger                  => :highlight(:red, :card, 17, -18)
+  :danger_text             => :shade(:red, 108, 58)
+  :card_success_text       => :shade(:green, 120, 52)
+  :card_danger_text        => :shade(:red, 108, 58)
+  :link                    => :shade(:brand, 106, 58)
+  :card_link               => :like(:link, 106, 58)
+  :selected_row_link       => :like(:card_link, 106, 58)
+  :focus_ring              => :shade(:brand, 90, 68)
+  :chart                   => :shade(:brand, 76, 84)
 }
 
 // `ground` says whether the role's home is light or dark. `settled` has the roles before this one.

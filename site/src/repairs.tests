@@ -1,8 +1,8 @@
 import random
-import ./design { Design }
+import ./design { Design, Target }
 
-fn pinning(pins: [(Role, u32)]) -> Theme {
-  var design = Design {}
+fn pinning(pins: [(Role, u32)], target: Target = 450) -> Theme {
+  var design = Design { target }
   for (role, code) in pins { design.set_pin(:light, role, Rgb(code)) }
   Theme(design, :light)
 }
@@ -15,8 +15,8 @@ test "faint text is offered the lightest gray that passes" {
 }
 
 test "a pinned surface is blamed for the free text that fails on it" {
-  theme = pinning([(:card, 0x1e293b), (:sidebar, 0x000000)])
-  expect costliest_pin(theme, :link) == :card and cost_of(theme, :link) == 0
+  theme = pinning([(:card, 0x777777), (:sidebar, 0x000000)], target: 700)
+  expect costliest_pin(theme, :card_link) == :card and cost_of(theme, :card_link) == 0
   expect failures_with(theme, :card, try better_pin(theme, :card)) == 0
 }
 

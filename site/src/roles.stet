@@ -15,63 +15,72 @@ pub table Group | title: Str {
 }
 
 // A theme is worked out in this order, so each role comes after those that it depends on.
-pub table Role        | title: Str            | group: Group | kind: Kind {
-  page                | "Page"                | :page        | :surface
-  text                | "Text"                | :page        | :text
-  muted_text          | "Muted text"          | :page        | :text
-  card                | "Card"                | :cards       | :surface
-  table_header        | "Table header"        | :cards       | :surface
-  selected_row        | "Selected row"        | :cards       | :surface
-  border              | "Border"              | :cards       | :divider
-  card_text           | "Card text"           | :cards       | :text
-  card_muted_text     | "Card muted text"     | :cards       | :text
-  sidebar             | "Sidebar"             | :sidebar     | :surface
-  sidebar_text        | "Sidebar text"        | :sidebar     | :text
-  current_item        | "Current item"        | :sidebar     | :surface
-  current_item_text   | "Current item text"   | :sidebar     | :text
-  button              | "Button"              | :buttons     | :surface
-  button_text         | "Button text"         | :buttons     | :text
-  hovered_button      | "Hovered button"      | :buttons     | :surface
-  hovered_button_text | "Hovered button text" | :buttons     | :text
-  pressed_button      | "Pressed button"      | :buttons     | :surface
-  pressed_button_text | "Pressed button text" | :buttons     | :text
-  button_edge         | "Button edge"         | :buttons     | :mark
-  field               | "Field"               | :fields      | :surface
-  field_edge          | "Field edge"          | :fields      | :mark
-  field_text          | "Field text"          | :fields      | :text
-  placeholder         | "Placeholder"         | :fields      | :text
-  success             | "Success"             | :statuses    | :surface
-  success_text        | "Success text"        | :statuses    | :text
-  warning             | "Warning"             | :statuses    | :surface
-  warning_text        | "Warning text"        | :statuses    | :text
-  danger              | "Danger"              | :statuses    | :surface
-  danger_text         | "Danger text"         | :statuses    | :text
-  link                | "Link"                | :accents     | :text
-  focus_ring          | "Focus ring"          | :accents     | :mark
-  chart               | "Chart"               | :accents     | :mark
+pub table Role            | title: Str                | group: Group | kind: Kind {
+  page                    | "Page"                    | :page        | :surface
+  text                    | "Text"                    | :page        | :text
+  muted_text              | "Muted text"              | :page        | :text
+  card                    | "Card"                    | :cards       | :surface
+  table_header            | "Table header"            | :cards       | :surface
+  selected_row            | "Selected row"            | :cards       | :surface
+  border                  | "Border"                  | :cards       | :divider
+  card_text               | "Card text"               | :cards       | :text
+  card_muted_text         | "Card muted text"         | :cards       | :text
+  table_header_text       | "Table header text"       | :cards       | :text
+  selected_row_text       | "Selected row text"       | :cards       | :text
+  selected_row_muted_text | "Selected row muted text" | :cards       | :text
+  sidebar                 | "Sidebar"                 | :sidebar     | :surface
+  sidebar_text            | "Sidebar text"            | :sidebar     | :text
+  current_item            | "Current item"            | :sidebar     | :surface
+  current_item_text       | "Current item text"       | :sidebar     | :text
+  button                  | "Button"                  | :buttons     | :surface
+  button_text             | "Button text"             | :buttons     | :text
+  hovered_button          | "Hovered button"          | :buttons     | :surface
+  hovered_button_text     | "Hovered button text"     | :buttons     | :text
+  pressed_button          | "Pressed button"          | :buttons     | :surface
+  pressed_button_text     | "Pressed button text"     | :buttons     | :text
+  button_edge             | "Button edge"             | :buttons     | :mark
+  field                   | "Field"                   | :fields      | :surface
+  field_edge              | "Field edge"              | :fields      | :mark
+  field_text              | "Field text"              | :fields      | :text
+  placeholder             | "Placeholder"             | :fields      | :text
+  success                 | "Success"                 | :statuses    | :surface
+  success_text            | "Success text"            | :statuses    | :text
+  warning                 | "Warning"                 | :statuses    | :surface
+  warning_text            | "Warning text"            | :statuses    | :text
+  danger                  | "Danger"                  | :statuses    | :surface
+  danger_text             | "Danger text"             | :statuses    | :text
+  card_success_text       | "Card success text"       | :statuses    | :text
+  card_danger_text        | "Card danger text"        | :statuses    | :text
+  link                    | "Link"                    | :accents     | :text
+  card_link               | "Card link"               | :accents     | :text
+  selected_row_link       | "Selected row link"       | :accents     | :text
+  focus_ring              | "Focus ring"              | :accents     | :mark
+  chart                   | "Chart"                   | :accents     | :mark
 }
 
 // Every surface that a role is drawn on in the sample application. The first is its home, which
 // decides whether it starts from a light shade or a dark one.
 pub table sits_on(role: Role) -> List<Role> {
-  :page                                     => []
+  :page                                        => []
   :text or :muted_text or :card or :sidebar or :button => [:page]
   :table_header or :selected_row or :border or :field => [:card]
-  :success or :warning or :danger or :chart => [:card]
-  :card_text                                => [:card, :selected_row]
-  :card_muted_text                          => [:card, :table_header, :selected_row]
-  :sidebar_text or :current_item            => [:sidebar]
-  :current_item_text                        => [:current_item]
+  :success or :warning or :danger or :chart    => [:card]
+  :card_text or :card_muted_text or :card_link => [:card]
+  :table_header_text                           => [:table_header]
+  :selected_row_text or :selected_row_muted_text or :selected_row_link => [:selected_row]
+  :sidebar_text or :current_item               => [:sidebar]
+  :current_item_text                           => [:current_item]
   :button_text or :hovered_button or :pressed_button => [:button]
-  :hovered_button_text                      => [:hovered_button]
-  :pressed_button_text                      => [:pressed_button]
-  :button_edge                              => [:page, :card]
-  :field_edge or :focus_ring                => [:card, :field]
-  :field_text or :placeholder               => [:field]
-  :success_text                             => [:success, :card]
-  :warning_text                             => [:warning]
-  :danger_text                              => [:danger, :card]
-  :link                                     => [:page, :card, :selected_row]
+  :hovered_button_text                         => [:hovered_button]
+  :pressed_button_text                         => [:pressed_button]
+  :button_edge                                 => [:page, :card]
+  :field_edge or :focus_ring                   => [:card, :field]
+  :field_text or :placeholder                  => [:field]
+  :success_text                                => [:success]
+  :warning_text                                => [:warning]
+  :danger_text                                 => [:danger]
+  :card_success_text or :card_danger_text      => [:card]
+  :link                                        => [:page]
 }
 
 claim every role: Role {

@@ -64,3 +64,19 @@ test "the current item still shows on a sidebar that's pinned to that item's own
   theme = Theme(design, mode)
   expect contrast.ratio(theme.color(:current_item), theme.color(:sidebar)) > 120
 }
+
+test "pinning a table header, a selected row or a pill changes only the text that's on it" (
+  design: Design,
+  mode: Mode,
+  color: Rgb,
+) {
+  before = Theme(design, mode)
+  for surface in [Role.table_header, :selected_row, :success, :warning, :danger] {
+    var pinned = copy design
+    pinned.set_pin(mode, surface, color)
+    after = Theme(pinned, mode)
+    for role in Role.all.filter(role => after.color(role) != before.color(role)) {
+      expect role == surface or (role.kind == :text and sits_on(role) == [surface])
+    }
+  }
+}

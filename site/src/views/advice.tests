@@ -29,12 +29,14 @@ test "an offer is withdrawn when the target changes" {
 
 test "a theme's verdict leads to a failure, and that leads to its pin" {
   tab = open_tab("/")
-  pin(tab, :dark, :card, "#ccc")
+  tab.click("AAA")
+  pin(tab, :dark, :selected_row, "#777")
   tab.click("In light")
   tab.click("3 of 29 pairings failing")
-  expect tab.value(css("#inspector select")) == "link"
+  expect tab.value(css("#inspector select")) == "selected_row_text"
   tab.click("Go to that pin")
-  expect tab.value(css("#inspector select")) == "card" and tab.value("Role color") == "#cccccc"
+  expect tab.value(css("#inspector select")) == "selected_row"
+  expect tab.value("Role color") == "#777777"
 }
 
 test "a failure leads to its own pin, even if another pin causes more" {

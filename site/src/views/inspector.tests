@@ -74,7 +74,7 @@ test "the inspector lists a role's pairings from either side" {
 test "a failing text is flagged just where it fails" {
   tab = open_tab("/")
   pin(tab, :light, :card, "white")
-  pin(tab, :light, :link, "#767676")
+  for role in [Role.link, :card_link, :selected_row_link] { pin(tab, :light, role, "#767676") }
   expect tab.texts(css(".words:has(.flag)")).map(text => text.first_bytes(4)) == ["See ", "#413"]
   expect tab.texts(css(".verdict")) == ["2 of 29 pairings failing", "All 29 pairings pass"]
   tab.click("Large text")
@@ -84,7 +84,15 @@ test "a failing text is flagged just where it fails" {
 test "every part that can fail can be flagged" {
   tab = open_tab("/")
   tab.type("Contrast target", "2100")
-  for role in [Role.field_edge, :focus_ring, :button_edge, :chart, :card_muted_text] {
+  for role in [
+    Role.field_edge,
+    :focus_ring,
+    :button_edge,
+    :chart,
+    :card_muted_text,
+    :table_header_text,
+    :selected_row_muted_text,
+  ] {
     pin(tab, :light, role, "white")
     parts = "[data-mode=light] [data-ink={role.name}]"
     expect tab.count(css("{parts} > .flag", text: "1.00")) == tab.count(css(parts))

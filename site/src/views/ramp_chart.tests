@@ -23,14 +23,14 @@ test "a role's marker is over its shade, and selects it" {
 
 test "every role has a marker in each theme, until it's pinned" {
   tab = open_tab("/")
-  expect tab.count(css(".marker")) == 66
+  expect tab.count(css(".marker")) == 80
   pin(tab, :light, :chart, "orange")
-  expect tab.count(css(".marker")) == 65 and tab.count(css(".above .marker")) == 32
+  expect tab.count(css(".marker")) == 79 and tab.count(css(".above .marker")) == 39
 }
 
 test "the keyboard can find out a shade's hex" {
   tab = open_tab("/")
-  tab.press_in("Danger text in light: Red 540", "tab")
+  tab.press_in("Card danger text in light: Red 540", "tab")
   tab.press("end")
   wait(1s)
   expect tab.texts(role(:tooltip)) == ["Red 1000: #000000"]

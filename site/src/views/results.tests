@@ -9,7 +9,7 @@ test "the colors are listed by name, and each leads to the inspector" {
   tab.resize(1280, 4000)
   tab.click(role(:tab, "Colors"))
   pin(tab, :dark, :button, "gold")
-  expect tab.count(css("td [data-mode=light]")) == 33
+  expect tab.count(css("td [data-mode=light]")) == 40
   expect tab.texts(in_row("button", css("td")))
     == ["button", "Buttons", "#5b4bd6 Brand 565", "#ffd700 Pinned"]
   expect tab.count(in_row("button", css("[data-mode=dark] i{styled(Rgb(0xffd700))}"))) == 1

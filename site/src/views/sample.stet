@@ -10,6 +10,11 @@ table Stage | title: Str | fill: Role | ink: Role {
   late      | "Late"     | :danger    | :danger_text
 }
 
+table RowState | fill: Role    | ink: Role          | muted_ink: Role          | link: Role {
+  plain        | :card         | :card_text         | :card_muted_text         | :card_link
+  selected     | :selected_row | :selected_row_text | :selected_row_muted_text | :selected_row_link
+}
+
 table ButtonState | fill: Role      | ink: Role {
   resting         | :button         | :button_text
   hovered         | :hovered_button | :hovered_button_text
@@ -70,7 +75,7 @@ view Sales(theme: Theme) {
       <Words theme={theme} ink={:card_muted_text} over={:card}>"Loaves sold"</Words>
       <div class="run">
         <Words theme={theme} ink={:card_text} over={:card} class="large">"1,284"</Words>
-        <Words theme={theme} ink={:success_text} over={:card}>
+        <Words theme={theme} ink={:card_success_text} over={:card}>
           <Icon name={icons.trending_up}/>"12%"
         </Words>
       </div>
@@ -83,27 +88,27 @@ view Orders(theme: Theme) {
   <Card theme={theme} class="orders">
     <Surface theme={theme} fill={:table_header} class="order">
       for title in ["Order", "Customer", "Due", "Status"] {
-        <Words theme={theme} ink={:card_muted_text} over={:table_header}>{title}</Words>
+        <Words theme={theme} ink={:table_header_text} over={:table_header}>{title}</Words>
       }
     </Surface>
-    <Order theme={theme} fill={:card} number={412} customer="Café Luna" due="7:30" stage={:paid}/>
+    <Order theme={theme} row={:plain} number={412} customer="Café Luna" due="7:30" stage={:paid}/>
     <Order
       theme={theme}
-      fill={:selected_row}
+      row={:selected}
       number={413}
       customer="Hill School"
       due="9:00"
       stage={:baking}
     />
-    <Order theme={theme} fill={:card} number={414} customer="The Anchor" due="6:15" stage={:late}/>
+    <Order theme={theme} row={:plain} number={414} customer="The Anchor" due="6:15" stage={:late}/>
   </Card>
 }
 
-view Order(theme: Theme, fill: Role, number: Int, customer: Str, due: Str, stage: Stage) {
-  <Surface theme={theme} fill={fill} class="order">
-    <Words theme={theme} ink={:link} over={fill}><u>"#{number}"</u></Words>
-    <Words theme={theme} ink={:card_text} over={fill}>{customer}</Words>
-    <Words theme={theme} ink={:card_muted_text} over={fill}>{due}</Words>
+view Order(theme: Theme, row: RowState, number: Int, customer: Str, due: Str, stage: Stage) {
+  <Surface theme={theme} fill={row.fill} class="order">
+    <Words theme={theme} ink={row.link} over={row.fill}><u>"#{number}"</u></Words>
+    <Words theme={theme} ink={row.ink} over={row.fill}>{customer}</Words>
+    <Words theme={theme} ink={row.muted_ink} over={row.fill}>{due}</Words>
     <Surface theme={theme} fill={stage.fill} class="pill">
       <Words theme={theme} ink={stage.ink} over={stage.fill}>{stage.title}</Words>
     </Surface>
@@ -119,7 +124,7 @@ view OrderForm(theme: Theme) {
     <div class="lines">
       <Words theme={theme} ink={:card_text} over={:card} class="strong">"Loaves"</Words>
       <Field theme={theme} edge={:field_edge} ink={:placeholder} text="How many?"/>
-      <Words theme={theme} ink={:danger_text} over={:card}>
+      <Words theme={theme} ink={:card_danger_text} over={:card}>
         <Icon name={icons.circle_alert}/>"Enter a number."
       </Words>
     </div>
