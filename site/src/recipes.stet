@@ -13,7 +13,7 @@ type Recipe =
   | shade(Family, Level, Level)
   | offset(Role, Int, Int)  // So many levels darker than another role.
   | highlight(Family, Role, Int, Int)  // The same, but in a color of its own.
-  | like(Role, Level, Level)  // A shade of another role's ramp, or that role's pin if it suits.
+  | like(Role, Level, Level)  // A shade of another role's ramp, or the pin behind it if that suits.
   | brand_fill
   | button_state(Int)  // So many levels from the button.
 
@@ -78,7 +78,7 @@ pub fn wish_for(role: Role, ground: Mode, brand: Rgb, ramps: Ramps, settled: [Sw
     }
     :like(other, on_light, on_dark) => {
       leader = settled[Int(other)]
-      if leader.wish.source == :pin(other) and leader.wish.tone == ground { return leader.wish }
+      if leader.wish.source is :pin(_) and leader.wish.tone == ground { return leader.wish }
       Wish { ..leader.wish, level: if ground == :light { on_light } else { on_dark }, tone: ground }
     }
     :brand_fill => {

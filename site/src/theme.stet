@@ -7,7 +7,7 @@ import ./promises { are_untroubled, is_readable, is_untroubled, keeps_rules }
 import ./ramp { Ramp, level_of }
 import ./recipes
 import ./rgb { Rgb, black, white }
-import ./roles { Role, sits_on }
+import ./roles { Role, leaders, sits_on }
 import ./swatch { Swatch, Wish }
 
 pub type Theme { pub readonly design: Design, pub readonly mode: Mode, swatches: List<Swatch> }
@@ -53,6 +53,9 @@ fn settle(design: Design, mode: Mode, role: Role, ramps: Ramps, settled: [Swatch
 
   ground = if sits_on(role).first() is some(home) { settled[Int(home)].wish.tone } else { mode }
   if design.pinned(mode, role) is some(pin) { return pinned_swatch(role, pin, ground) }
+  if readable_leader(design, mode, role, settled) is some(leader) {
+    return Swatch { ..leader, wish: Wish { ..leader.wish, tone: ground } }
+  }
 
   wish = recipes.wish_for(role, ground, design.brand, ramps, settled)
   level = fit(wish.ramp, wish.level, neighbors(role, wish.tone, settled), design.needed_by(role))
@@ -61,6 +64,17 @@ fn settle(design: Design, mode: Mode, role: Role, ramps: Ramps, settled: [Swatch
   }
 
   Swatch { color: wish.ramp.shades[level], level, wish }
+}
+
+// The pin that a role follows, if that meets the target where the role sits.
+fn readable_leader(design: Design, mode: Mode, role: Role, settled: [Swatch]) -> Swatch? {
+  leader = try leaders(role).first_where(other => design.pinned(mode, other) is not none)
+  pin = settled[Int(leader)]
+  for below in sits_on(role) {
+    if contrast.ratio(pin.color, settled[Int(below)].color) < design.target { return none }
+  }
+
+  pin
 }
 
 fn pinned_swatch(role: Role, color: Rgb, ground: Mode) -> Swatch {

@@ -1,3 +1,6 @@
+import random
+import ./families { Family }
+
 fn pinning(mode: Mode, role: Role, code: u32) -> Theme {
   var design = Design {}
   design.set_pin(mode, role, Rgb(code))
@@ -66,10 +69,12 @@ test "the current item still shows on a sidebar that's pinned to that item's own
 }
 
 test "pinning a table header, a selected row or a pill changes only the text that's on it" (
-  design: Design,
+  drawn: Design,
+  seed: u64,
   mode: Mode,
   color: Rgb,
 ) {
+  design = each(drawn, crowded_design(seed))
   before = Theme(design, mode)
   for surface in [Role.table_header, :selected_row, :success, :warning, :danger] {
     var pinned = copy design
@@ -79,4 +84,60 @@ test "pinning a table header, a selected row or a pill changes only the text tha
       expect role == surface or (role.kind == :text and sits_on(role) == [surface])
     }
   }
+}
+
+// Each role that follows a pin, its surface, whose pins it follows, and its ramp if there are none.
+const followers: List<(Role, Role, List<Role>, Family)> = [
+  (:table_header_text, :table_header, [:card_muted_text, :muted_text], :gray),
+  (:selected_row_text, :selected_row, [:card_text, :text], :gray),
+  (:selected_row_muted_text, :selected_row, [:card_muted_text, :muted_text], :gray),
+  (:card_link, :card, [:link], :brand),
+  (:selected_row_link, :selected_row, [:card_link, :link], :brand),
+  (:card_success_text, :card, [:success_text], :green),
+  (:card_danger_text, :card, [:danger_text], :red),
+]
+
+// A third of its roles are pinned, so that pins often meet.
+fn crowded_design(seed: u64) -> Design {
+  var rng = random.new(seed)
+  var design = Design { target: [300, 450, 700][rng.below(3)] }
+  for mode in Mode.all {
+    for role in Role.all {
+      if rng.below(3) == 0 { design.set_pin(mode, role, Rgb(u32(rng.below(0x1000000)))) }
+    }
+  }
+
+  design
+}
+
+test "a role has the pin that it follows if that's readable, or else a shade of the right ramp" (
+  seed: u64,
+  mode: Mode,
+) {
+  design = crowded_design(seed)
+  (theme, ramps) = (Theme(design, mode), Ramps(design.brand, design.warmth))
+  for (role, surface, followed, family) in followers {
+    if theme.is_pinned(role) { continue }
+    var allowed = ramps.get(family).shades
+    if followed.filter_map(other => design.pinned(mode, other)).first() is some(pin) {
+      if contrast.ratio(pin, theme.color(surface)) >= design.target {
+        allowed = [pin]
+      } else if family is not :green | :red {
+        allowed = Ramp.through(pin).shades
+      }
+    }
+
+    expect allowed.has(theme.color(role))
+  }
+}
+
+test "a pin is followed up to the very target that it meets, and then moves just enough" {
+  // This blue has 4.39 on the selected row.
+  blue = Rgb(0x0969da)
+  var design = Design { target: 439 }
+  design.set_pin(:light, each(Role.link, Role.card_link), blue)
+  expect Theme(design, :light).color(:selected_row_link) == blue
+  design.target = 440
+  expect Theme(design, :light).color(:selected_row_link)
+    == Ramp.through(blue).shades[level_of(blue) + 1]
 }

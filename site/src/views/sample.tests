@@ -1,6 +1,7 @@
 import test_tabs { BrowserTab, css, open_tab }
 import ../design { Design }
 import ../plain_contrast { luminance }
+import ../ramp { Ramp, level_of }
 import ../rgb { Rgb, white }
 import ./helpers { inspect, is_drawn, pin }
 
@@ -74,4 +75,26 @@ test "solid pills leave the card's messages green and red" {
   expect all_pass(tab)
   expect ink_of(tab, "Late") == white and tab.texts(css(".neighbor")) == ["Aa Danger 4.82 passes"]
   expect ink_of(tab, "Enter a number.") == Rgb(0xc62229) and ink_of(tab, "12%") == Rgb(0x00713a)
+}
+
+test "a design from before text had a role for each surface opens with just its own pins" {
+  set_time_limit(120s)
+  tab = open_tab("/")
+  if each("linked", "saved") == "linked" {
+    tab.visit("/#light.link=0969da&light.text=333333&warmth=20&target=450&brand=5b4bd6")
+  } else {
+    saved = `{"brand":{"red":91,"green":75,"blue":214},"warmth":20,"target":450,"pins":[`
+      + `[["light","link"],{"red":9,"green":105,"blue":218}],`
+      + `[["light","text"],{"red":51,"green":51,"blue":51}]]}`
+    tab.store(:unsent, "design", saved)
+    tab.reload()
+  }
+
+  expect tab.is_visible("Clear pins (2)") and all_pass(tab)
+  blue = Rgb(0x0969da)
+  expect is_drawn(tab, :light, :link, blue) and is_drawn(tab, :light, :card_link, blue)
+  expect ink_of(tab, "#413") == Ramp.through(blue).shades[level_of(blue) + 1]
+  for role in [Role.text, :card_text, :selected_row_text] {
+    expect is_drawn(tab, :light, role, Rgb(0x333333))
+  }
 }
