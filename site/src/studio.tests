@@ -167,6 +167,30 @@ test "saved and unsaved pins both outlast a wipe that makes room" {
   expect tab.is_visible("Clear pins (2)")
 }
 
+fn warns_of_unsaved_work(tab: BrowserTab) -> Bool {
+  tab.screen().contains("Your changes couldn't be saved on this device.")
+}
+
+test "a tab whose save failed saves again after another tab has" {
+  set_time_limit(120s)
+  (first, second) = (open_tab("/"), open_tab("/"))
+  pin(first, :light, :sidebar, "#172b4d")
+  first.set_storage_full(true)
+  pin(first, :light, :card, "#fff8e0")
+  expect warns_of_unsaved_work(first)
+  first.set_storage_full(false)
+  pin(second, :light, :field, "#eef2ff")
+  pin(first, :light, :page, "#fafafa")
+  expect not warns_of_unsaved_work(first)
+  for tab in [first, second] {
+    tab.reload()
+    expect is_drawn(tab, :light, :sidebar, Rgb(0x172b4d))
+    expect is_drawn(tab, :light, :card, Rgb(0xfff8e0))
+    expect is_drawn(tab, :light, :field, Rgb(0xeef2ff))
+    expect is_drawn(tab, :light, :page, Rgb(0xfafafa))
+  }
+}
+
 test "the page still works if what's saved is damaged, or nothing can be saved" {
   tab = open_tab("/")
   tab.store(:unsent, "design", `{"target": 5}`)
