@@ -63,6 +63,8 @@ Where SPEC.md leaves things open, the page does this:
 - The design is one saved value, so if two tabs save within about 5 ms, one change may be lost.
 - A tab that missed another's changes, as a frozen one can, takes them in at its own next change,
   and forgets its undo history.
+- If a save fails, the tab warns of it. Its next change saves all of its unsaved changes, and keeps
+  another tab's. Where both changed the same pin or choice, the later save wins.
 - If the saved design is wiped or damaged, an open tab keeps its own, and saves it at its next
   change.
 - A design that was saved before the page used Stet's `:unsent` area is opened until there's a newer
@@ -127,6 +129,7 @@ The claims in studio.stet and app.stet rely on Stet's experimental model of a pa
 - Sessions that mix choices, pins, undo, redo and reloads agree with a plain list of versions.
 - Pins outlast a second tab and a tab that missed a save, unless two save at once. An open tab
   keeps them if storage is full, wiped or damaged.
+- Sessions that mix failed saves with another tab's, heard or missed, agree with a plain model.
 - The design outlasts a browser that's killed. (test/crash.py)
 - The focused control stays in sight, and forced colors leave the swatches and sliders alone.
   (test/focus.py, test/forced_colors.py)

@@ -15,13 +15,16 @@ const saved_key = "design"
 // This is the one area that outlasts a crash of the browser.
 const saved_area = page.StorageArea.unsent
 
-// Storage that's empty or damaged reads as this, so that a wipe can't free an open tab's pins.
-var last_saved = earlier_design() else Design {}
+// What was saved when this tab last looked. It stands in for storage that's empty or damaged, so
+// that a wipe can't free an open tab's pins. Earlier releases saved the design in :local.
+var last_saved = design_in(saved_area) else design_in(:local) else Design {}
 
-live saved =
-  storage.slot(saved_key, @last_saved, area: saved_area, on.outside_change: follow_other_tab())
+// The same design, with any of this tab's changes that couldn't be saved.
+var last_merged = @last_saved
 
-pub var current = @saved.value
+live saved = storage.slot(saved_key, @last_saved, area: saved_area, on.outside_change: catch_up())
+
+pub var current = @last_saved
 
 // A slider or a picker changes `current` many times, and all of that is one step to undo.
 var before_step = @current
@@ -34,31 +37,32 @@ pub live ramps = Ramps(@current.brand, @current.warmth)
 pub live light = Theme(@current, :light)
 pub live dark = Theme(@current, :dark)
 
-// Earlier releases saved the design in :local.
-fn earlier_design() -> Design? { json.try_decode<Design>(try Storage.get(:local, saved_key)) }
+fn design_in(area: page.StorageArea) -> Design? {
+  json.try_decode<Design>(try Storage.get(area, saved_key))
+}
 
-// A tab that was frozen may not have heard of another's pins, so it saves only what it has changed.
+// The slot's `change` won't do, since after a failed save it never writes over another tab's.
 task save {
   restart on @current
 
-  (known, wanted) = (@saved.value, @current)
-  if wanted != known {
-    // After a failed save, `change` won't write over a wipe, though there's nothing to lose.
-    if Storage.get(saved_area, saved_key) is none {
-      @saved.set(wanted)
-    } else {
-      @saved.change(newest => newest.apply_changes(known, wanted))
-    }
-  }
-
-  @last_saved = @saved.value
-  follow_other_tab()
+  if @current == @last_merged { return }
+  catch_up()
+  @saved.set(@current)
+  if not @saved.has_failed { @last_saved = @current }
 }
 
-// The history goes too, or Undo here would erase what was done there.
-fn follow_other_tab() {
-  if @saved.value == @current { return }
-  (@current, @before_step) = (@saved.value, @saved.value)
+// Shows the newest saved design, with this tab's unsaved changes on top. A tab doesn't hear of
+// another's saves while it's frozen, or after a save of its own has failed.
+fn catch_up() {
+  newest = design_in(saved_area) else @last_saved
+  var merged = copy newest
+  merged.apply_changes(@last_saved, @last_merged)
+  merged.apply_changes(@last_merged, @current)
+  (@last_saved, @last_merged) = (newest, merged)
+  if merged == @current { return }
+
+  // The history goes too, or Undo here would erase what was done there.
+  (@current, @before_step) = (merged, merged)
   @history.clear()
 }
 
