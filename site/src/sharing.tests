@@ -1,5 +1,8 @@
+import json
 import test_tabs { open_tab }
+import ./design { Mode }
 import ./rgb { Rgb }
+import ./roles { Role }
 import ./views/helpers { is_drawn, pin, shows_design }
 
 with test_tabs
@@ -43,4 +46,20 @@ test "a link that's pasted into an open tab can be undone" {
   expect tab.value("Brand color") == "#aa0000"
   tab.click("Undo")
   expect tab.value("Brand color") == "#0f766e"
+}
+
+const shared_link = "light.link=0969da&light.text=333333&warmth=20&target=450&brand=5b4bd6"
+
+const other_work = Design {
+  pins: Map.of([Role.sidebar], role => ((Mode.light, role), Rgb(0x172b4d))),
+}
+
+test "a tab with the default design asks about a link if it missed another's save" {
+  set_time_limit(120s)
+  tab = open_tab("/")
+  tab.store(:unsent, "design", json.encode(other_work), is_heard: false)
+  tab.visit("/#{shared_link}")
+  tab.click("Keep mine")
+  tab.reload()
+  expect tab.is_visible("Clear pins (1)") and is_drawn(tab, :light, :sidebar, Rgb(0x172b4d))
 }
