@@ -1,5 +1,5 @@
 import json
-import test_tabs { open_tab }
+import test_tabs { BrowserTab, open_tab }
 import ./design { Mode }
 import ./rgb { Rgb }
 import ./roles { Role }
@@ -62,4 +62,53 @@ test "a tab with the default design asks about a link if it missed another's sav
   tab.click("Keep mine")
   tab.reload()
   expect tab.is_visible("Clear pins (1)") and is_drawn(tab, :light, :sidebar, Rgb(0x172b4d))
+}
+
+fn saved_by(tab: BrowserTab) -> Design? {
+  json.try_decode<Design>(try tab.stored(:unsent, "design"))
+}
+
+test "a link asks just when saved work is at stake, and then replaces all of it or none" {
+  set_time_limit(120s)
+  linked = try links.read(shared_link)
+  shown = each(Design {}, linked, Design { target: 700 })
+  tab = open_tab("/")
+  for (saved, answer) in [
+    (other_work, "Keep mine"),
+    (other_work, "Open it"),
+    (Design {}, ""),
+    (linked, ""),
+  ] {
+    tab.store(:unsent, "design", json.encode(shown))
+    expect tab.is_visible("Clear pins ({shown.pins.size})")
+    tab.store(:unsent, "design", json.encode(saved), is_heard: false)
+    tab.visit("/#{shared_link}")
+    expect tab.is_visible("Keep mine") == (saved == other_work)
+    if not answer.is_empty() { tab.click(answer) }
+    expected = if answer == "Keep mine" { saved } else { linked }
+    expect saved_by(tab) == expected and tab.is_visible("Clear pins ({expected.pins.size})")
+  }
+}
+
+test "a link gains no pins from a save that was missed while it asked" {
+  set_time_limit(120s)
+  tab = open_tab("/")
+  tab.click("Pine")
+  tab.visit("/#{shared_link}")
+  tab.store(:unsent, "design", json.encode(other_work), is_heard: false)
+  tab.click("Open it")
+  expect saved_by(tab) == try links.read(shared_link)
+}
+
+test "a link asks about saved work that an unsaved change hides" {
+  set_time_limit(120s)
+  tab = open_tab("/")
+  tab.click("Pin")
+  tab.set_storage_full(true)
+  tab.click("Auto")
+  tab.set_storage_full(false)
+  tab.store(:unsent, "design", json.encode(other_work))
+  tab.visit("/#{shared_link}")
+  tab.click("Keep mine")
+  expect saved_by(tab) == other_work
 }
