@@ -65,6 +65,8 @@ Where SPEC.md leaves things open, the page does this:
   and forgets its undo history.
 - If a save fails, the tab warns of it. Its next change saves all of its unsaved changes, and keeps
   another tab's. Where both changed the same pin or choice, the later save wins.
+- A link asks before it replaces any work, even work that another tab saved and this one missed. It
+  opens with all of its own pins and no others, as does a design that an earlier release saved.
 - If the saved design is wiped or damaged, an open tab keeps its own, and saves it at its next
   change.
 - A design that was saved before the page used Stet's `:unsent` area is opened until there's a newer

@@ -15,6 +15,7 @@ import ./views/results { Results }
 // the tables.
 claim never uses studio.set_pin except [Inspector]
 claim never uses studio.replace_design except [Masthead, sharing.open_link]
+claim never uses studio.catch_up except [sharing.open_link, studio.save, studio.follow_other_tab]
 claim never uses studio.undo_step except [Masthead, undo_keys.press]
 claim never uses studio.redo_step except [Masthead, undo_keys.press]
 

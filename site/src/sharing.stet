@@ -23,7 +23,11 @@ task open_link {
 
   if router.fragment().is_empty() { return }
   if links.read(router.fragment()) is some(linked) {
-    if await may_replace_with(linked) { studio.replace_design(linked) }
+    if await may_replace_with(linked) {
+      // Otherwise a save that was missed meanwhile would add its pins to the link's.
+      studio.catch_up()
+      studio.replace_design(linked)
+    }
   } else {
     toasts.show("That link is damaged, so nothing was changed.", kind: :error)
   }
@@ -33,7 +37,9 @@ task open_link {
 }
 
 fn may_replace_with(linked: Design) -> Bool {
-  if studio.current == Design {} or studio.current == linked { return true }
+  studio.catch_up()
+  has_work = studio.current != Design {} or studio.last_saved != Design {}
+  if not has_work or studio.current == linked { return true }
   await dialog.confirm(
     "Open the shared design?",
     detail: "It will replace the one that's saved in this browser.",

@@ -17,12 +17,13 @@ const saved_area = page.StorageArea.unsent
 
 // What was saved when this tab last looked. It stands in for storage that's empty or damaged, so
 // that a wipe can't free an open tab's pins. Earlier releases saved the design in :local.
-var last_saved = design_in(saved_area) else design_in(:local) else Design {}
+pub var last_saved = design_in(saved_area) else design_in(:local) else Design {}
 
 // The same design, with any of this tab's changes that couldn't be saved.
 var last_merged = @last_saved
 
-live saved = storage.slot(saved_key, @last_saved, area: saved_area, on.outside_change: catch_up())
+live saved = storage.slot(saved_key, @last_saved, area: saved_area)
+live other_tabs = storage.watch(saved_key, on.outside_change: follow_other_tab())
 
 pub var current = @last_saved
 
@@ -43,7 +44,7 @@ fn design_in(area: page.StorageArea) -> Design? {
 
 // The slot's `change` won't do, since after a failed save it never writes over another tab's.
 task save {
-  restart on @current
+  restart on @current, @last_merged
 
   if @current == @last_merged { return }
   catch_up()
@@ -51,9 +52,15 @@ task save {
   if not @saved.has_failed { @last_saved = @current }
 }
 
-// Shows the newest saved design, with this tab's unsaved changes on top. A tab doesn't hear of
-// another's saves while it's frozen, or after a save of its own has failed.
-fn catch_up() {
+// Unsaved changes wait for this tab's next save. Otherwise one would be taken for saved as soon as
+// the other tab's slider went past its value.
+fn follow_other_tab() {
+  if not @saved.has_failed { catch_up() }
+}
+
+// Shows the newest saved design, with this tab's unsaved changes on top. It reads storage afresh,
+// since a tab that was frozen may not have heard of another's save.
+pub fn catch_up() {
   newest = design_in(saved_area) else @last_saved
   var merged = copy newest
   merged.apply_changes(@last_saved, @last_merged)

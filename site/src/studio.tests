@@ -191,6 +191,18 @@ test "a tab whose save failed saves again after another tab has" {
   }
 }
 
+test "an unsaved choice wins at the next save, even if another tab had it for a moment" {
+  set_time_limit(120s)
+  tab = open_tab("/")
+  tab.set_storage_full(true)
+  tab.click("AAA")
+  tab.set_storage_full(false)
+  for target in [700, 900] { tab.store(:unsent, "design", json.encode(Design { target })) }
+  tab.click("Pine")
+  expect json.decode<Design>(try tab.stored(:unsent, "design"))
+    == Design { brand: Rgb(0x0f766e), target: 700 }
+}
+
 test "the page still works if what's saved is damaged, or nothing can be saved" {
   tab = open_tab("/")
   tab.store(:unsent, "design", `{"target": 5}`)
