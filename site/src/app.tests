@@ -1,5 +1,6 @@
 import test_tabs { css, open_tab, role }
-import ./views/helpers { pin }
+import ./rgb { Rgb }
+import ./views/helpers { is_drawn, pin }
 
 with test_tabs
 
@@ -96,4 +97,13 @@ test "whatever has a tooltip can take the focus" {
 test "the page survives being used at random" {
   set_time_limit(120s)
   open_tab("/").run_random_steps(60)
+}
+
+test "Ctrl+Z on a preview's count of failures frees just the last pin" {
+  set_time_limit(120s)
+  tab = open_tab("/")
+  pin(tab, :light, :sidebar, "#172b4d")
+  pin(tab, :light, :text, "#eeeeee")
+  tab.press_in("1 of 29 pairings failing", "ctrl+z")
+  expect tab.is_visible("Clear pins (1)") and is_drawn(tab, :light, :sidebar, Rgb(0x172b4d))
 }
