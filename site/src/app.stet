@@ -5,22 +5,27 @@ import ./sharing
 import ./studio
 import ./undo_keys
 import ./views/choices { Choices }
+import ./views/color_field { ColorField }
 import ./views/inspector { Inspector }
 import ./views/masthead { Masthead }
 import ./views/preview { Preview }
 import ./views/results { Results }
 
 // These are studio's only public functions that can change a pin. The controls for the brand, the
-// warmth and the target reach none of them, apart from the undo keys, and nor do the previews or
-// the tables.
+// warmth and the target reach none of them, apart from the undo keys in a color field, and nor do
+// the previews or the tables.
 claim never uses studio.set_pin except [Inspector]
 claim never uses studio.replace_design except [Masthead, sharing.open_link]
 claim never uses studio.catch_up except [sharing.open_link, studio.save, studio.follow_other_tab]
-claim never uses studio.undo_step except [Masthead, undo_keys.press]
-claim never uses studio.redo_step except [Masthead, undo_keys.press]
+claim never uses studio.undo_step except [Masthead, ColorField, press_on_page]
+claim never uses studio.redo_step except [Masthead, ColorField, press_on_page]
+claim never uses ColorField except [Choices, Inspector]
+
+// This is private so that the claims let off the page's own handler, and no view inside it.
+fn press_on_page(key: KeyEvent) { undo_keys.press(key) }
 
 view Page() {
-  <div class="studio" on.keydown={undo_keys.press(event)}>
+  <div class="studio" on.keydown={press_on_page(event)}>
     <Masthead/>
     <main>
       <div class="top"><Choices/></div>
