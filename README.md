@@ -27,8 +27,8 @@ only in Chromium.
 4. Text that isn't pinned meets the target whenever white or black would on its surface. So at a
    target up to 4.5 it never fails, whatever else is pinned.
 
-Each text role sits on one surface, and pinning a table header, a selected row or a pill changes only
-the text that's on it. These roles follow another's pin, in the same theme:
+Each text role sits on one surface, and pinning a table header, a selected row or a pill changes
+only the text that's on it. These roles follow another's pin, in the same theme:
 
 | Role | Sits on | Follows the pin of |
 |-|-|-|
@@ -71,6 +71,8 @@ Where SPEC.md leaves things open, the page does this:
   change.
 - A design that was saved before the page used Stet's `:unsent` area is opened until there's a newer
   one. A release from before then doesn't see later changes.
+- A release with 33 roles takes a link or a saved design for damaged if it pins one of the other
+  seven.
 
 ## What's proved
 
@@ -80,9 +82,11 @@ rules out a panic, and none says what the browser draws.
 **Readable, or reported**
 
 - A theme with no pins has no failing pairing. (pairings.stet)
-- Text that isn't pinned meets the target on every surface listed for it, unless no shade of its
-  ramp would, not even white or black. With one surface, it always does if that surface isn't
-  pinned, or the target is at most 4.5. (promises.stet, pairings.stet)
+- Each text role is listed on just one surface. If it isn't pinned, it meets the target whenever
+  white or black would there. So it always does if that surface isn't pinned, or the target is at
+  most 4.5. (roles.stet, pairings.stet)
+- An edge or a shape that isn't pinned has 3 to 1 on all of its surfaces, unless no shade of its
+  ramp would, not even white or black. (promises.stet)
 - On a surface that isn't pinned, white or black meets the target. (promises.stet)
 - Every listed pairing is measured. The failures are just the text that's below the target, and the
   edges and shapes below 3 to 1. That the list matches what the preview draws is only tested.
@@ -97,14 +101,19 @@ with WCAG's formula is only tested, to within a millionth.
 
 - A pinned role has exactly its pin's color, in its theme and in the report that exports are written
   from. Setting or freeing one pin changes no other. (promises.stet, report.stet, studio.stet)
+- A role that follows a pin, and isn't pinned itself, has exactly that pin's color if it meets the
+  target on the role's surface. Whose pins each role follows, and the shade that it takes otherwise,
+  are only tested. (promises.stet)
 - Setting the page's brand, warmth or target changes that choice alone, and keeps every pin. Both
   themes are always worked out from the design as it now is. (studio.stet)
-- Only the inspector can reach `set_pin`. Only the masthead, a link and the undo keys can reach the
-  public functions that replace the design. Another tab's save replaces it too. That's only tested,
-  as are what Undo restores and what each control passes. A function that's added to studio.stet
-  needs a claim of its own. (app.stet)
-- Merging a tab's changes into the saved design keeps every pin that the tab didn't change. That a
-  save uses this merge is only tested. (design.stet)
+- Only the inspector can reach `set_pin`. Only the masthead and a link can reach `replace_design`.
+  Only the masthead, the page's own key handler and the color fields of the choices and the
+  inspector can reach undo and redo. So no handler of a preview or a table can call any of them.
+  What Undo restores and what each control passes are only tested. A function that's added to
+  studio.stet needs a claim of its own. (app.stet)
+- When a tab catches up with the saved design, it keeps its unsaved changes to pins, and takes every
+  other pin from the design that it read. Reading that design, saving the result and asking about a
+  link are only tested. (design.stet, studio.stet)
 
 The claims in studio.stet and app.stet rely on Stet's experimental model of a page.
 
@@ -124,6 +133,7 @@ The claims in studio.stet and app.stet rely on Stet's experimental model of a pa
   in ten scenes, from 360 to 1680 pixels wide, among them a dark device, forced colors and a part
   under the pointer. (test/pixels.py)
 - The preview draws just the listed pairings, and has no text that isn't measured.
+- Pinning a table header, a selected row or a pill changes only the text that's on it.
 - The exported CSS puts the right theme's names and colors in force, on a light or a dark device,
   with each `data-theme` or none. (test/stylesheet.py)
 - The colors and pairings in the CSS and the Markdown read back as the report's, and the JSON's
@@ -145,10 +155,10 @@ nothing, and if the saved design can't be read, the page opens with the default.
 
 ## The code
 
-In site/src, roles.stet says what sits on what, recipes.stet says where each role would like to be,
-and theme.stet settles them in order. The page's state is in studio.stet, selection.stet and
-sharing.stet, and views/ draws it. To add a role, give it a row in each table of roles.stet and in
-recipes.stet, and draw it in views/sample.stet.
+In site/src, roles.stet says what sits on what and follows what, recipes.stet says where each role
+would like to be, and theme.stet settles them in order. The page's state is in studio.stet,
+selection.stet and sharing.stet, and views/ draws it. To add a role, give it a row in each table of
+roles.stet and in recipes.stet, and draw it in views/sample.stet.
 
 The page uses Stet's look, data_table, code_view, undo, icons, tabs, dialog, toasts, tooltips,
 shortcuts and list_keys. It leaves out these parts:

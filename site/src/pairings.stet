@@ -1,7 +1,7 @@
 // Measures each text and mark against each surface that it sits on.
 import ./contrast { Ratio }
 import ./design { Mode }
-import ./rgb { Rgb }
+import ./rgb { Rgb, black, white }
 import ./roles { Role, sits_on }
 import ./theme { Theme }
 
@@ -106,4 +106,18 @@ pub proof fn one_free_surface_never_fails(theme: Theme, role: Role, surface: Rol
   require role.is_checked() and not theme.is_pinned(role) and sits_on(role) == [surface]
   require not theme.is_pinned(surface)
   claim measure(theme, role, surface).passes()
+}
+
+// Text that's free to move meets the target whenever white or black would, whatever else is pinned.
+pub proof fn free_text_is_readable(theme: Theme, role: Role, surface: Role) {
+  require role.kind == :text and not theme.is_pinned(role) and sits_on(role).has(surface)
+
+  spec target = theme.design.target
+  spec background = theme.color(surface)
+  spec is_readable = contrast.ratio(theme.color(role), background) >= target
+  claim if contrast.ratio(white, background) >= target { is_readable }
+  claim if contrast.ratio(black, background) >= target { is_readable }
+  claim if target <= 450 { is_readable }
+
+  contrast.black_or_white_is_readable(theme.color(surface))
 }

@@ -3,7 +3,7 @@
 import ./contrast
 import ./design { Design, Mode }
 import ./rgb { Rgb, black, white }
-import ./roles { Role, sits_on }
+import ./roles { Role, leaders, sits_on }
 import ./swatch { Swatch }
 
 // A pinned role has exactly its pin's color. Any other surface leaves room for white or black text.
@@ -25,6 +25,33 @@ pub spec fn keeps_rules(
   not is_readable(design, role, white, settled)
     and not is_readable(design, role, black, settled)
     and every shade in swatch.wish.ramp.shades { not is_readable(design, role, shade, settled) }
+}
+
+// A role that isn't pinned has exactly the pin of its first pinned leader, if that's readable.
+pub spec fn follows_leader(
+  design: Design,
+  mode: Mode,
+  role: Role,
+  color: Rgb,
+  settled: [Swatch],
+) -> Bool {
+  pin = followed_pin(design, mode, role) else return true
+  if design.pinned(mode, role) is none and is_readable(design, role, pin, settled) { color == pin }
+}
+
+pub spec fn followed_pin(design: Design, mode: Mode, role: Role) -> Rgb? {
+  opaque
+
+  leader = try leaders(role).first_where(other => design.pinned(mode, other) is not none)
+  design.pinned(mode, leader)
+}
+
+pub spec fn keeps_pins(design: Design, mode: Mode, settled: [Swatch]) -> Bool {
+  every role: Role {
+    if Int(role) < settled.size and design.pinned(mode, role) is some(pin) {
+      settled[Int(role)].color == pin
+    }
+  }
 }
 
 // This is why nothing fails without a pin. Every surface leaves room for its tone's strongest ink,

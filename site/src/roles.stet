@@ -87,15 +87,18 @@ claim every role: Role {
   every below in sits_on(role) { below.kind == :surface and Int(below) < Int(role) }
 }
 
+// Text never has to suit two surfaces at once.
+claim every role: Role { role.kind != :text or sits_on(role).size == 1 }
+
 // A role follows the first of these that's pinned, and has that very color if it's readable.
 pub table leaders(role: Role) -> List<Role> {
   :table_header_text or :selected_row_muted_text => [:card_muted_text, :muted_text]
   :selected_row_text => [:card_text, :text]
-  :card_link => [:link]
+  :card_link         => [:link]
   :selected_row_link => [:card_link, :link]
   :card_success_text => [:success_text]
-  :card_danger_text => [:danger_text]
-  else => []
+  :card_danger_text  => [:danger_text]
+  else               => []
 }
 
 claim every role: Role {

@@ -61,6 +61,12 @@ fn follow_other_tab() {
 // Shows the newest saved design, with this tab's unsaved changes on top. It reads storage afresh,
 // since a tab that was frozen may not have heard of another's save.
 pub fn catch_up() {
+  claim every place: (Mode, Role) {
+    shown = (old @current).pins.get(place)
+    is_saved = (old @last_saved).pins.get(place) == (old @last_merged).pins.get(place) == shown
+    @current.pins.get(place) == if is_saved { @last_saved.pins.get(place) } else { shown }
+  }
+
   newest = design_in(saved_area) else @last_saved
   var merged = copy newest
   merged.apply_changes(@last_saved, @last_merged)

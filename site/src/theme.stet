@@ -3,7 +3,9 @@ import ./contrast
 import ./design { Design, Mode }
 import ./families { Ramps }
 import ./fitting { fit }
-import ./promises { are_untroubled, is_readable, is_untroubled, keeps_rules }
+import ./promises {
+  are_untroubled, followed_pin, follows_leader, is_readable, is_untroubled, keeps_pins, keeps_rules,
+}
 import ./ramp { Ramp, level_of }
 import ./recipes
 import ./rgb { Rgb, black, white }
@@ -14,6 +16,9 @@ pub type Theme { pub readonly design: Design, pub readonly mode: Mode, swatches:
   where swatches.size == Role.all.size
   claim every role: Role {
     keeps_rules(@design, @mode, role, @swatches[Int(role)], @swatches)
+  }
+  claim every role: Role {
+    follows_leader(@design, @mode, role, @swatches[Int(role)].color, @swatches)
   }
   claim if @design.has_no_pins(@mode) { are_untroubled(@design, @mode, @swatches) }
 
@@ -27,6 +32,12 @@ pub fn Theme.new(design: Design, mode: Mode) -> Theme {
     invariant every done: Role {
       if Int(done) < at {
         keeps_rules(design, mode, done, swatches[Int(done)], swatches)
+      }
+    }
+
+    invariant every done: Role {
+      if Int(done) < at {
+        follows_leader(design, mode, done, swatches[Int(done)].color, swatches)
       }
     }
 
@@ -46,7 +57,9 @@ pub fn Theme.is_pinned(self, role: Role) -> Bool { @design.pinned(@mode, role) i
 
 fn settle(design: Design, mode: Mode, role: Role, ramps: Ramps, settled: [Swatch]) -> Swatch {
   require settled.size == Int(role)
+  proved require keeps_pins(design, mode, settled)
   claim keeps_rules(design, mode, role, result, settled)
+  claim follows_leader(design, mode, role, result.color, settled)
   claim if design.has_no_pins(mode) and are_untroubled(design, mode, settled) {
     is_untroubled(design, mode, role, result, settled)
   }
@@ -68,6 +81,15 @@ fn settle(design: Design, mode: Mode, role: Role, ramps: Ramps, settled: [Swatch
 
 // The pin that a role follows, if that meets the target where the role sits.
 fn readable_leader(design: Design, mode: Mode, role: Role, settled: [Swatch]) -> Swatch? {
+  proved require settled.size == Int(role) and keeps_pins(design, mode, settled)
+  claim if result is some(leader) {
+    role.kind == :text
+      and followed_pin(design, mode, role) == leader.color
+      and is_readable(design, role, leader.color, settled)
+  } else if followed_pin(design, mode, role) is some(pin) {
+    not is_readable(design, role, pin, settled)
+  }
+
   leader = try leaders(role).first_where(other => design.pinned(mode, other) is not none)
   pin = settled[Int(leader)]
   for below in sits_on(role) {
