@@ -4,6 +4,7 @@ button {
   display: flex;
   align-items: center;
   flex-wrap: wrap;
+  justify-content: start;
   gap: 2px 8px;
   margin: -4px -8px;
   padding: 4px 8px;

@@ -52,3 +52,10 @@ test "the pairings can be sorted from the weakest" {
   rows = tab.texts(css("tr:has(.badge)"))
   expect rows[0].starts_with("Chart on card") and rows[1].starts_with("Aa Muted text on page")
 }
+
+test "no color's name is cut off" {
+  tab = open_tab("/")
+  tab.resize(1024, 4000)
+  tab.click(role(:tab, "Colors"))
+  expect not tab.overflows_horizontally(css("td:has(.code):not(:has(button))"))
+}
