@@ -44,6 +44,7 @@ fn design_in(area: page.StorageArea) -> Design? {
 
 // The slot's `change` won't do, since after a failed save it never writes over another tab's.
 task save {
+  // Catching up and then opening a link can leave `current` as it was, and yet unsaved.
   restart on @current, @last_merged
 
   if @current == @last_merged { return }
