@@ -98,6 +98,7 @@ pub proof fn one_surface_never_fails(theme: Theme, role: Role, surface: Role) {
   require theme.design.target <= 450
   claim measure(theme, role, surface).passes()
 
+  // White or black has at least 4.58 on any color.
   contrast.black_or_white_is_readable(theme.color(surface))
 }
 
@@ -119,5 +120,6 @@ pub proof fn free_text_is_readable(theme: Theme, role: Role, surface: Role) {
   claim if contrast.ratio(black, background) >= target { is_readable }
   claim if target <= 450 { is_readable }
 
+  // White or black has at least 4.58 on any color.
   contrast.black_or_white_is_readable(theme.color(surface))
 }
