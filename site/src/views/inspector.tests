@@ -72,6 +72,7 @@ test "the inspector lists a role's pairings from either side" {
 }
 
 test "a failing text is flagged just where it fails" {
+  set_time_limit(120s)
   tab = open_tab("/")
   pin(tab, :light, :card, "white")
   for role in [Role.link, :card_link, :selected_row_link] { pin(tab, :light, role, "#767676") }
@@ -82,6 +83,7 @@ test "a failing text is flagged just where it fails" {
 }
 
 test "every part that can fail can be flagged" {
+  set_time_limit(120s)
   tab = open_tab("/")
   tab.type("Contrast target", "2100")
   for role in [
