@@ -5,6 +5,8 @@ gives 40 roles a color in a light and a dark theme, and dresses a sample applica
 
 - **Pin** a role by clicking it in a preview and choosing a color. What sits on it moves to stay
   readable. Try a dark sidebar in the light theme.
+- **Add surfaces of your own,** such as a banner or a tooltip, under the previews. Each brings four
+  more roles.
 - **A pairing that fails** is flagged where it appears. The inspector leads to the pin that's in the
   way, and offers the nearest shade that does as well as no pin.
 - **Export** the named colors, with every checked pairing, as CSS, JSON or Markdown.
@@ -23,9 +25,11 @@ only in Chromium.
 1. Every text and background pairing in the preview meets the target after rounding, or is plainly
    marked as failing.
 2. Pinned colors never move.
-3. Both themes export exactly the same 40 role names.
+3. Both themes export exactly the same role names, and no two are alike.
 4. Text that isn't pinned meets the target whenever white or black would on its surface. So at a
    target up to 4.5 it never fails, whatever else is pinned.
+5. Adding, changing or removing a surface of your own changes no color but its own four and those of
+   the surfaces above it. No pin moves, or passes to another surface.
 
 Each text role sits on one surface, and pinning a table header, a selected row or a pill changes
 only the text that's on it. These roles follow another's pin, in the same theme:
@@ -45,7 +49,39 @@ surface. Otherwise it takes a readable shade of the pin, except that the last tw
 and red. With no pin to follow, it takes a shade of gray, the brand, green or red that suits its
 surface.
 
-Where SPEC.md leaves things open, the page does this:
+### Your own surfaces
+
+A design can have twelve. Each has four settings, which are the same in both themes:
+
+- **A name** of 1 to 24 lowercase letters a to z, digits and hyphens. It starts with a letter, has no
+  hyphen last or beside another, and mustn't give two roles the same name.
+- **What it sits on:** the page, the card, the sidebar or another of yours, but never itself, even by
+  way of others.
+- **A tint:** gray, brand, green, amber or red.
+- **A fill,** which is a shade of the tint that leaves room for its text. Soft is a gentle step from
+  what it sits on. Solid is dark on light and light on dark, with at least 3 to 1, though that isn't
+  a listed pairing. A pin overrides all this.
+
+A surface named banner brings the roles banner, banner-text, banner-muted-text and banner-link.
+Exports list them after the standard 40, in the order that the surfaces were added. The last three
+follow the nearest pin of their own kind beneath them: through your surfaces, then the card's or
+sidebar-text, then the page's. Each has exactly that color if it meets the target, and otherwise a
+readable shade of it. With no pin to follow, the texts take shades of the tint, and the link a shade
+of the brand.
+
+- Each change or removal is one step to undo. A change keeps the surface's pins and what sits on it.
+  A removal drops its pins, and what sat on it then sits on what it sat on.
+- A bad name or a thirteenth surface is refused with the reason, and nothing changes. A new name is
+  taken on Enter or on leaving the field.
+- Clear pins keeps your surfaces, and Start over removes them. They're saved and shared with the
+  design, and a link or a saved design that breaks these rules is damaged.
+- **Two tabs: a tab's changes are made on the newest saved design, as if you had made them there.**
+  So the later save wins a setting that both changed, and a removal takes the other tab's changes to
+  that surface with it. A change that can't be made there is dropped: one to a surface that's gone,
+  or one that would take a name, make a loop or add a thirteenth. Whenever either tab's change to a
+  surface or its pins is lost, the tab that saves later names that surface on the page.
+
+### Where the spec leaves things open
 
 - Contrast is WCAG 2's ratio, and the target can be from 3 to 21. "After rounding" means that the
   eight-bit colors are what's measured. The ratio itself is rounded down, so 4.499 fails 4.5.
