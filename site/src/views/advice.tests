@@ -48,3 +48,11 @@ test "a failure leads to its own pin, even if another pin causes more" {
   tab.click("Go to that pin")
   expect tab.value(css("#inspector select")) == "button"
 }
+
+test "the advice reads well with a name that isn't a thing" {
+  tab = open_tab("/")
+  tab.click("AAA")
+  pin(tab, :light, :success, "#777")
+  inspect(tab, :light, :success_text)
+  expect tab.is_visible("A pin is in the way. Changing the one on “Success” would help most.")
+}
