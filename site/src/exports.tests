@@ -2,7 +2,7 @@ import ./design { Design, Target }
 import ./plain_contrast
 import ./report { Figure }
 import ./rgb { Rgb, white }
-import ./roles { Role }
+import ./roles { Role, standard_roles }
 
 fn lines_of(format: Format) -> List<Text> {
   var design = Design { target: 700 }
@@ -39,7 +39,7 @@ test "each of the stylesheet's three rules declares the same names" (design: Des
   css = write(Report(design), :css)
   declared =
     css.lines().filter_map(line => line.trim().strip_prefix("--")).map(rest => "{rest.cut(':').0}")
-  names = Role.all.map(role => role.token())
+  names = standard_roles.map(role => role.token())
   expect declared == names + names + names
 }
 

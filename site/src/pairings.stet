@@ -2,7 +2,7 @@
 import ./contrast { Ratio }
 import ./design { Mode }
 import ./rgb { Rgb, black, white }
-import ./roles { Role, sits_on }
+import ./roles { Role, sits_on, standard_roles }
 import ./theme { Theme }
 
 pub data Pairing {
@@ -55,7 +55,7 @@ pub fn all(theme: Theme) -> List<Pairing> {
       and pairing == measure(theme, pairing.role, pairing.surface)
   }
 
-  Role.all
+  standard_roles
     .filter(role => role.is_checked())
     .flat_map(role => sits_on(role).map(surface => measure(theme, role, surface)))
 }

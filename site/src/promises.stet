@@ -1,10 +1,10 @@
 // What's proved of every theme. These functions are only for claims, and never run. In each,
-// `settled` has the swatches that have been worked out so far, in the order of the roles.
+// `settled` has the swatches that have been worked out so far.
 import ./contrast
 import ./design { Design, Mode }
 import ./rgb { Rgb, black, white }
 import ./roles { Role, leaders, sits_on }
-import ./swatch { Swatch }
+import ./swatch { Swatch, Swatches }
 
 // A pinned role has exactly its pin's color. Any other surface leaves room for white or black text.
 // Any other text or mark is readable wherever it sits, unless no shade of its ramp would be, not
@@ -14,7 +14,7 @@ pub spec fn keeps_rules(
   mode: Mode,
   role: Role,
   swatch: Swatch,
-  settled: [Swatch],
+  settled: Swatches,
 ) -> Bool {
   if design.pinned(mode, role) is some(pin) { return swatch.color == pin }
   if role.kind == :surface {
@@ -33,7 +33,7 @@ pub spec fn follows_leader(
   mode: Mode,
   role: Role,
   color: Rgb,
-  settled: [Swatch],
+  settled: Swatches,
 ) -> Bool {
   pin = followed_pin(design, mode, role) else return true
   if design.pinned(mode, role) is none and is_readable(design, role, pin, settled) { color == pin }
@@ -46,11 +46,9 @@ pub spec fn followed_pin(design: Design, mode: Mode, role: Role) -> Rgb? {
   design.pinned(mode, leader)
 }
 
-pub spec fn keeps_pins(design: Design, mode: Mode, settled: [Swatch]) -> Bool {
-  every role: Role {
-    if Int(role) < settled.size and design.pinned(mode, role) is some(pin) {
-      settled[Int(role)].color == pin
-    }
+pub spec fn keeps_pins(design: Design, mode: Mode, settled: Swatches) -> Bool {
+  every role, swatch in settled {
+    if design.pinned(mode, role) is some(pin) { swatch.color == pin }
   }
 }
 
@@ -62,7 +60,7 @@ pub spec fn is_untroubled(
   mode: Mode,
   role: Role,
   swatch: Swatch,
-  settled: [Swatch],
+  settled: Swatches,
 ) -> Bool {
   tone = swatch.wish.tone
   match role.kind {
@@ -73,17 +71,13 @@ pub spec fn is_untroubled(
   }
 }
 
-pub spec fn are_untroubled(design: Design, mode: Mode, settled: [Swatch]) -> Bool {
-  every role: Role {
-    if Int(role) < settled.size {
-      is_untroubled(design, mode, role, settled[Int(role)], settled)
-    }
-  }
+pub spec fn are_untroubled(design: Design, mode: Mode, settled: Swatches) -> Bool {
+  every role, swatch in settled { is_untroubled(design, mode, role, swatch, settled) }
 }
 
-pub spec fn is_readable(design: Design, role: Role, color: Rgb, settled: [Swatch]) -> Bool {
+pub spec fn is_readable(design: Design, role: Role, color: Rgb, settled: Swatches) -> Bool {
   every below in sits_on(role) {
-    Int(below) < settled.size
-      and contrast.ratio(color, settled[Int(below)].color) >= design.needed_by(role)
+    settled.has(below)
+      and contrast.ratio(color, settled[below].color) >= design.needed_by(role)
   }
 }

@@ -6,7 +6,7 @@ import ./families { Family, Ramps }
 import ./ramp { Level, Ramp, darkest, level_of }
 import ./rgb { Rgb, white }
 import ./roles { Role }
-import ./swatch { Swatch, Wish }
+import ./swatch { Swatches, Wish }
 
 // Each pair of numbers is for a role on a light surface, and then on a dark one.
 type Recipe =
@@ -61,23 +61,23 @@ table recipe(role: Role) -> Recipe {
 }
 
 // `ground` says whether the role's home is light or dark. `settled` has the roles before this one.
-pub fn wish_for(role: Role, ground: Mode, brand: Rgb, ramps: Ramps, settled: [Swatch]) -> Wish {
+pub fn wish_for(role: Role, ground: Mode, brand: Rgb, ramps: Ramps, settled: Swatches) -> Wish {
   claim role == :button or result.tone == ground
 
   match recipe(role) {
     :shade(family, on_light, on_dark) =>
       on_ramp(ramps, family, if ground == :light { on_light } else { on_dark }, ground)
     :offset(other, on_light, on_dark) => {
-      leader = settled[Int(other)]
+      leader = settled[other]
       level = leader.level + if ground == :light { on_light } else { on_dark }
       Wish { ..leader.wish, level: level.clamp(0, darkest), tone: ground }
     }
     :highlight(family, other, on_light, on_dark) => {
-      level = settled[Int(other)].level + if ground == :light { on_light } else { on_dark }
+      level = settled[other].level + if ground == :light { on_light } else { on_dark }
       on_ramp(ramps, family, level.clamp(0, darkest), ground)
     }
     :like(other, on_light, on_dark) => {
-      leader = settled[Int(other)]
+      leader = settled[other]
       if leader.wish.source is :pin(_) and leader.wish.tone == ground { return leader.wish }
       Wish { ..leader.wish, level: if ground == :light { on_light } else { on_dark }, tone: ground }
     }
@@ -86,7 +86,7 @@ pub fn wish_for(role: Role, ground: Mode, brand: Rgb, ramps: Ramps, settled: [Sw
       on_ramp(ramps, :brand, level, tone)
     }
     :button_state(distance) => {
-      button = settled[Int(Role.button)]
+      button = settled[Role.button]
       Wish { ..button.wish, level: button_state(button.level, ground, distance), tone: ground }
     }
   }

@@ -28,7 +28,11 @@ test "freeing the pin that's blamed for a role mends one of that role's pairings
   var rng = random.new(seed)
   var design = Design { target: if rng.below(3) == 0 { 700 } else { 450 } }
   for _ in 0..=rng.below(6) {
-    design.set_pin(:light, Role.all[rng.below(Role.all.size)], Rgb(u32(rng.below(0x1000000))))
+    design.set_pin(
+      :light,
+      standard_roles[rng.below(standard_roles.size)],
+      Rgb(u32(rng.below(0x1000000))),
+    )
   }
 
   theme = Theme(design, :light)

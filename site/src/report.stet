@@ -3,7 +3,7 @@ import json { Json }
 import ./contrast
 import ./design { Design, Mode }
 import ./pairings { Pairing }
-import ./roles { Role, sits_on }
+import ./roles { Role, sits_on, standard_roles }
 import ./theme { Theme }
 
 // A ratio that's written with two places, as in 4.50.
@@ -25,13 +25,13 @@ pub Report is Json
 
 pub fn Report.new(design: Design) -> Report {
   // Both themes have the same names, which are those of all the roles.
-  claim result.light.colors.size == result.dark.colors.size == Role.all.size
-  claim every at, role in Role.all {
+  claim result.light.colors.size == result.dark.colors.size == standard_roles.size
+  claim every at, role in standard_roles {
     result.light.colors[at].name == result.dark.colors[at].name == role.token()
   }
 
   // A pin is exported just as it was given.
-  claim every at, role in Role.all {
+  claim every at, role in standard_roles {
     (if design.pinned(:light, role) is some(pin) { result.light.colors[at].hex == pin.hex() })
       and (if design.pinned(:dark, role) is some(pin) { result.dark.colors[at].hex == pin.hex() })
   }
@@ -68,7 +68,7 @@ pub spec fn describes(report: ThemeReport, theme: Theme) -> Bool {
 }
 
 spec fn has_colors_of(colors: [NamedColor], theme: Theme) -> Bool {
-  colors.size == Role.all.size and every at, role in Role.all {
+  colors.size == standard_roles.size and every at, role in standard_roles {
     colors[at].name == role.token()
       and colors[at].hex == theme.color(role).hex()
       and colors[at].pinned == theme.design.pins.has((theme.mode, role))
@@ -112,7 +112,7 @@ fn report_on(theme: Theme) -> ThemeReport {
   claim describes(result, theme)
 
   ThemeReport {
-    colors: Role.all.map(role => named_color(theme, role)),
+    colors: standard_roles.map(role => named_color(theme, role)),
     pairings: checked_pairings(theme),
   }
 }

@@ -14,7 +14,6 @@ pub table Group | title: Str {
   accents       | "Accents"
 }
 
-// A theme is worked out in this order, so each role comes after those that it depends on.
 pub table Role            | title: Str                | group: Group | kind: Kind {
   page                    | "Page"                    | :page        | :surface
   text                    | "Text"                    | :page        | :text
@@ -58,6 +57,24 @@ pub table Role            | title: Str                | group: Group | kind: Kin
   chart                   | "Chart"                   | :accents     | :mark
 }
 
+// The roles that every design has. A theme is worked out in this order, so each role comes after
+// those that it depends on.
+pub const standard_roles: List<Role> = [
+  :page, :text, :muted_text, :card, :table_header, :selected_row, :border, :card_text,
+  :card_muted_text, :table_header_text, :selected_row_text, :selected_row_muted_text, :sidebar,
+  :sidebar_text, :current_item, :current_item_text, :button, :button_text, :hovered_button,
+  :hovered_button_text, :pressed_button, :pressed_button_text, :button_edge, :field, :field_edge,
+  :field_text, :placeholder, :success, :success_text, :warning, :warning_text, :danger,
+  :danger_text, :card_success_text, :card_danger_text, :link, :card_link, :selected_row_link,
+  :focus_ring, :chart,
+]
+
+claim every role: Role { standard_roles.has(role) }
+
+claim every at, role in standard_roles {
+  every other in sits_on(role) + leaders(role) { standard_roles[..at].has(other) }
+}
+
 // Every surface that a role is drawn on in the sample application. The first is its home, which
 // decides whether it starts from a light shade or a dark one.
 pub table sits_on(role: Role) -> List<Role> {
@@ -84,7 +101,7 @@ pub table sits_on(role: Role) -> List<Role> {
 }
 
 claim every role: Role {
-  every below in sits_on(role) { below.kind == :surface and Int(below) < Int(role) }
+  every below in sits_on(role) { below.kind == :surface }
 }
 
 // Text never has to suit two surfaces at once.
@@ -99,10 +116,6 @@ pub table leaders(role: Role) -> List<Role> {
   :card_success_text => [:success_text]
   :card_danger_text  => [:danger_text]
   else               => []
-}
-
-claim every role: Role {
-  every leader in leaders(role) { Int(leader) < Int(role) }
 }
 
 // The name that a role is exported under, such as "pressed-button".

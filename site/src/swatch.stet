@@ -14,3 +14,5 @@ pub data Wish { source: Source, ramp: Frozen<Ramp>, level: Level, tone: Mode }
 
 // `level` is where on the wish's ramp the role ended up.
 pub data Swatch { color: Rgb, level: Level, wish: Wish }
+
+pub type Swatches = Map<Role, Swatch>

@@ -9,16 +9,14 @@ import ./promises {
 import ./ramp { Ramp, level_of }
 import ./recipes
 import ./rgb { Rgb, black, white }
-import ./roles { Role, leaders, sits_on }
-import ./swatch { Swatch, Wish }
+import ./roles { Role, leaders, sits_on, standard_roles }
+import ./swatch { Swatch, Swatches, Wish }
 
-pub type Theme { pub readonly design: Design, pub readonly mode: Mode, swatches: List<Swatch> }
-  where swatches.size == Role.all.size
-  claim every role: Role {
-    keeps_rules(@design, @mode, role, @swatches[Int(role)], @swatches)
-  }
-  claim every role: Role {
-    follows_leader(@design, @mode, role, @swatches[Int(role)].color, @swatches)
+pub type Theme { pub readonly design: Design, pub readonly mode: Mode, swatches: Swatches }
+  claim every role in standard_roles { @swatches.has(role) }
+  claim every role, swatch in @swatches { keeps_rules(@design, @mode, role, swatch, @swatches) }
+  claim every role, swatch in @swatches {
+    follows_leader(@design, @mode, role, swatch.color, @swatches)
   }
   claim if @design.has_no_pins(@mode) { are_untroubled(@design, @mode, @swatches) }
 
@@ -26,37 +24,30 @@ pub fn Theme.new(design: Design, mode: Mode) -> Theme {
   claim identical(result.design, design) and result.mode == mode
 
   ramps = Ramps(design.brand, design.warmth)
-  var swatches = List<Swatch>()
-  for at, role in Role.all {
-    invariant swatches.size == at
-    invariant every done: Role {
-      if Int(done) < at {
-        keeps_rules(design, mode, done, swatches[Int(done)], swatches)
-      }
-    }
-
-    invariant every done: Role {
-      if Int(done) < at {
-        follows_leader(design, mode, done, swatches[Int(done)].color, swatches)
-      }
+  var swatches: Swatches = Map()
+  for at, role in standard_roles {
+    invariant every done in standard_roles[..at] { swatches.has(done) }
+    invariant every done, swatch in swatches { keeps_rules(design, mode, done, swatch, swatches) }
+    invariant every done, swatch in swatches {
+      follows_leader(design, mode, done, swatch.color, swatches)
     }
 
     invariant if design.has_no_pins(mode) { are_untroubled(design, mode, swatches) }
 
-    swatches.push(settle(design, mode, role, ramps, swatches))
+    swatches[role] = settle(design, mode, role, ramps, swatches)
   }
 
   Theme { design, mode, swatches }
 }
 
-pub fn Theme.swatch(self, role: Role) -> read Swatch { @swatches[Int(role)] }
+pub fn Theme.swatch(self, role: Role) -> read Swatch { @swatches[role] }
 
-pub fn Theme.color(self, role: Role) -> Rgb { @swatches[Int(role)].color }
+pub fn Theme.color(self, role: Role) -> Rgb { @swatches[role].color }
 
 pub fn Theme.is_pinned(self, role: Role) -> Bool { @design.pinned(@mode, role) is not none }
 
-fn settle(design: Design, mode: Mode, role: Role, ramps: Ramps, settled: [Swatch]) -> Swatch {
-  require settled.size == Int(role)
+fn settle(design: Design, mode: Mode, role: Role, ramps: Ramps, settled: Swatches) -> Swatch {
+  require not settled.has(role) and every below in sits_on(role) { settled.has(below) }
   proved require keeps_pins(design, mode, settled)
   claim keeps_rules(design, mode, role, result, settled)
   claim follows_leader(design, mode, role, result.color, settled)
@@ -64,7 +55,7 @@ fn settle(design: Design, mode: Mode, role: Role, ramps: Ramps, settled: [Swatch
     is_untroubled(design, mode, role, result, settled)
   }
 
-  ground = if sits_on(role).first() is some(home) { settled[Int(home)].wish.tone } else { mode }
+  ground = if sits_on(role).first() is some(home) { settled[home].wish.tone } else { mode }
   if design.pinned(mode, role) is some(pin) { return pinned_swatch(role, pin, ground) }
   if readable_leader(design, mode, role, settled) is some(leader) {
     return Swatch { ..leader, wish: Wish { ..leader.wish, tone: ground } }
@@ -80,8 +71,8 @@ fn settle(design: Design, mode: Mode, role: Role, ramps: Ramps, settled: [Swatch
 }
 
 // The pin that a role follows, if that meets the target where the role sits.
-fn readable_leader(design: Design, mode: Mode, role: Role, settled: [Swatch]) -> Swatch? {
-  proved require settled.size == Int(role) and keeps_pins(design, mode, settled)
+fn readable_leader(design: Design, mode: Mode, role: Role, settled: Swatches) -> Swatch? {
+  proved require keeps_pins(design, mode, settled)
   claim if result is some(leader) {
     role.kind == :text
       and followed_pin(design, mode, role) == leader.color
@@ -91,9 +82,9 @@ fn readable_leader(design: Design, mode: Mode, role: Role, settled: [Swatch]) ->
   }
 
   leader = try leaders(role).first_where(other => design.pinned(mode, other) is not none)
-  pin = settled[Int(leader)]
+  pin = settled[leader]
   for below in sits_on(role) {
-    if contrast.ratio(pin.color, settled[Int(below)].color) < design.target { return none }
+    if contrast.ratio(pin.color, settled[below].color) < design.target { return none }
   }
 
   pin
@@ -113,10 +104,10 @@ fn pinned_swatch(role: Role, color: Rgb, ground: Mode) -> Swatch {
 
 // The colors that a role has to stand out from. A surface is settled before its text, so it only
 // has to leave room for the strongest text that could go on it.
-fn neighbors(role: Role, tone: Mode, settled: [Swatch]) -> List<Rgb> {
+fn neighbors(role: Role, tone: Mode, settled: Swatches) -> List<Rgb> {
   match role.kind {
     :surface => [tone.strongest_ink]
-    :text | :mark => sits_on(role).map(below => settled[Int(below)].color)
+    :text | :mark => sits_on(role).map(below => settled[below].color)
     :divider => []
   }
 }

@@ -39,7 +39,7 @@ test "a button's three states can be told apart" (brand: Rgb, mode: Mode, is_str
 
 test "a dark sidebar in the light theme turns over what's on it, and nothing else" {
   (before, after) = (Theme(Design {}, :light), pinning(:light, :sidebar, 0x14213d))
-  moved = Role.all.filter(role => before.color(role) != after.color(role))
+  moved = standard_roles.filter(role => before.color(role) != after.color(role))
   expect moved == [Role.sidebar, :sidebar_text, :current_item, :current_item_text]
   expect after.color(:sidebar_text).green > 160 and after.color(:current_item).green < 90
 }
@@ -80,7 +80,7 @@ test "pinning a table header, a selected row or a pill changes only the text tha
     var pinned = copy design
     pinned.set_pin(mode, surface, color)
     after = Theme(pinned, mode)
-    for role in Role.all.filter(role => after.color(role) != before.color(role)) {
+    for role in standard_roles.filter(role => after.color(role) != before.color(role)) {
       expect role == surface or (role.kind == :text and sits_on(role) == [surface])
     }
   }
@@ -102,7 +102,7 @@ fn crowded_design(seed: u64) -> Design {
   var rng = random.new(seed)
   var design = Design { target: [300, 450, 700][rng.below(3)] }
   for mode in Mode.all {
-    for role in Role.all {
+    for role in standard_roles {
       if rng.below(3) == 0 { design.set_pin(mode, role, Rgb(u32(rng.below(0x1000000)))) }
     }
   }

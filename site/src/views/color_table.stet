@@ -3,7 +3,7 @@ import fields
 import icons { Icon }
 import extra/data_table
 import ../origins
-import ../roles { Role }
+import ../roles { Role, standard_roles }
 import ../selection
 import ../studio
 import ../theme { Theme }
@@ -11,7 +11,7 @@ import ../theme { Theme }
 data ColorRow { role: Role, name: Text, group: Text }
 pub ColorRow is fields.Fields
 
-const rows = Role.all.map(role => ColorRow { role, name: role.token(), group: role.group.title })
+const rows = standard_roles.map(role => ColorRow { role, name: role.token(), group: role.group.title })
 
 pub view ColorTable() {
   live columns = [

@@ -1,7 +1,7 @@
 import test_tabs { BrowserTab, css }
 import ../design { Design, Mode }
 import ../rgb { Rgb }
-import ../roles { Role }
+import ../roles { Role, standard_roles }
 import ../theme { Theme }
 
 // A selector for the elements whose style has this color.
@@ -16,7 +16,7 @@ pub fn is_drawn(tab: BrowserTab, mode: Mode, role: Role, color: Rgb) -> Bool {
 pub fn shows_design(tab: BrowserTab, design: Design) -> Bool {
   Mode.all.all(mode => {
     theme = Theme(design, mode)
-    Role.all.all(role => is_drawn(tab, mode, role, theme.color(role)))
+    standard_roles.all(role => is_drawn(tab, mode, role, theme.color(role)))
   })
 }
 

@@ -5,7 +5,7 @@ import ../families { Family }
 import ../origins
 import ../pairings
 import ../ramp { shade_number, stops }
-import ../roles { Group, Role }
+import ../roles { Group, Role, standard_roles }
 import ../selection
 import ../studio
 import ./advice { Advice }
@@ -47,7 +47,7 @@ view RoleSelect() {
   >
     for group in Group.all {
       <optgroup label={group.title}>
-        for role in Role.all if role.group == group {
+        for role in standard_roles if role.group == group {
           <option value={role.name}>{role.title}</option>
         }
       </optgroup>

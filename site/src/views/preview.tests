@@ -1,13 +1,13 @@
 import test_tabs { css, open_tab }
 import ../design { Design }
-import ../roles { Role, sits_on }
+import ../roles { Role, sits_on, standard_roles }
 import ./helpers { shows_design }
 
 with test_tabs
 
 test "the sample shows exactly the pairings that are checked" {
   tab = open_tab("/")
-  for role in Role.all.filter(role => role.is_checked()) {
+  for role in standard_roles.filter(role => role.is_checked()) {
     var strays = ".sample [data-ink={role.name}]"
     for surface in sits_on(role) {
       sits_there = ":is([data-over={surface.name}], [data-inside={surface.name}])"
@@ -21,7 +21,7 @@ test "the sample shows exactly the pairings that are checked" {
 
 test "each text and mark really is on the surface that it's measured against" {
   tab = open_tab("/")
-  for surface in Role.all.filter(role => role.kind == :surface) {
+  for surface in standard_roles.filter(role => role.kind == :surface) {
     outer = "[data-surface={surface.name}]"
     directly_on = "{outer} [data-ink]:not([data-ink=border], {outer} [data-surface] *)"
     expect tab.count(css(directly_on)) > 0

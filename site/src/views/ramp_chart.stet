@@ -3,7 +3,7 @@ import widgets/list_keys
 import ../families { Family }
 import ../origins
 import ../ramp { Level, darkest, shade_number }
-import ../roles { Role }
+import ../roles { Role, standard_roles }
 import ../selection
 import ../studio
 import ../theme { Theme }
@@ -67,7 +67,7 @@ view Strip(family: Family) {
 }
 
 view Markers(theme: Theme, family: Family) {
-  live roles = Role.all.filter(role => theme.swatch(role).wish.source == :family(family))
+  live roles = standard_roles.filter(role => theme.swatch(role).wish.source == :family(family))
 
   <span class="side-icon muted" class.above={theme.mode == :light}>
     <ModeIcon mode={theme.mode}/>

@@ -3,6 +3,7 @@ import ../design { Design }
 import ../plain_contrast { luminance }
 import ../ramp { Ramp, level_of }
 import ../rgb { Rgb, white }
+import ../roles { standard_roles }
 import ./helpers { inspect, is_drawn, pin }
 
 with test_tabs
@@ -47,7 +48,7 @@ test "a solid selected row and a dark table header get light text, and nothing e
   }
 
   unpinned = Theme(Design {}, :light)
-  expect Role.all.filter(role => not is_drawn(tab, :light, role, unpinned.color(role)))
+  expect standard_roles.filter(role => not is_drawn(tab, :light, role, unpinned.color(role)))
     == [Role.table_header, :selected_row, :table_header_text][..] + on_row
 
   tab.click(css("[data-mode=light] .orders .words", text: "Hill School"))
