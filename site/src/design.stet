@@ -3,7 +3,7 @@ import json { Json }
 import ./contrast { Ratio }
 import ./ramp { Warmth }
 import ./rgb { Rgb, black, white }
-import ./roles { Role }
+import ./roles { Role, standard_roles }
 
 pub table Mode | title: Str | strongest_ink: Rgb {
   light        | "Light"    | black
@@ -24,6 +24,31 @@ pub data Design {
 }
 
 pub Design is Json
+
+// Every role that the design has, in the order of the exports.
+pub fn Design.roles(self) -> List<Role> { standard_roles }
+
+// The name that a role is exported under, such as "pressed-button".
+pub fn Design.token(self, role: Role) -> Text { role.name.replace("_", "-") }
+
+// If two roles shared a name, one would overwrite the other in a stylesheet.
+pub proof fn names_differ(design: Design, a: Role, b: Role) {
+  require design.roles().has(a) and design.roles().has(b) and a != b
+  claim design.token(a) != design.token(b)
+}
+
+// A role's name for people, such as "Pressed button".
+pub fn Design.title(self, role: Role) -> Text {
+  words = @token(role).replace("-", " ")
+  words[..1].upper_ascii() + words[1..]
+}
+
+// A role's name in links and in markup, such as "pressed_button".
+pub fn Design.slug(self, role: Role) -> Text { @token(role).replace("-", "_") }
+
+pub fn Design.role_for(self, slug: Str) -> Role? {
+  @roles().first_where(role => @slug(role) == slug)
+}
 
 pub fn Design.pinned(self, mode: Mode, role: Role) -> Rgb? { @pins.get((mode, role)) }
 

@@ -2,7 +2,6 @@ import ./design { Design, Target }
 import ./plain_contrast
 import ./report { Figure }
 import ./rgb { Rgb, white }
-import ./roles { Role, standard_roles }
 
 fn lines_of(format: Format) -> List<Text> {
   var design = Design { target: 700 }
@@ -39,7 +38,7 @@ test "each of the stylesheet's three rules declares the same names" (design: Des
   css = write(Report(design), :css)
   declared =
     css.lines().filter_map(line => line.trim().strip_prefix("--")).map(rest => "{rest.cut(':').0}")
-  names = standard_roles.map(role => role.token())
+  names = design.roles().map(role => design.token(role))
   expect declared == names + names + names
 }
 

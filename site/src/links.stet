@@ -3,10 +3,10 @@
 import ./design { Design, Mode, Target }
 import ./ramp { Warmth }
 import ./rgb { Rgb }
-import ./roles { Role }
 
 pub fn write(design: Design) -> Text {
-  pins = design.pins.map((place, color) => "{place.0.name}.{place.1.name}={color.digits()}&")
+  pins =
+    design.pins.map((place, color) => "{place.0.name}.{design.slug(place.1)}={color.digits()}&")
   pins.join("") + "warmth={design.warmth}&target={design.target}&brand={design.brand.digits()}"
 }
 
@@ -22,7 +22,7 @@ pub fn read(text: Str) -> Design? {
   for pin in parts[..parts.size - 3] {
     (mode, some(rest)) = pin.cut('.') else return none
     (role, some(digits)) = rest.cut('=') else return none
-    design.set_pin(try Mode.from_name(mode), try Role.from_name(role), try read_color(digits))
+    design.set_pin(try Mode.from_name(mode), try design.role_for(role), try read_color(digits))
   }
 
   design

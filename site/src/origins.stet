@@ -9,7 +9,7 @@ pub fn origin(theme: Theme, role: Role) -> Text {
   match swatch.wish.source {
     :family(family) => "{family.title} {shade_number(swatch.level)}"
     :pin(pinned) if pinned == role => "Pinned"
-    :pin(pinned) => "From pinned {pinned.title.lower_ascii()}"
+    :pin(pinned) => "From pinned {theme.design.title(pinned).lower_ascii()}"
   }
 }
 

@@ -1,8 +1,8 @@
 // Measures each text and mark against each surface that it sits on.
 import ./contrast { Ratio }
-import ./design { Mode }
+import ./design { Design, Mode }
 import ./rgb { Rgb, black, white }
-import ./roles { Role, sits_on, standard_roles }
+import ./roles { Role, sits_on }
 import ./theme { Theme }
 
 pub data Pairing {
@@ -25,7 +25,9 @@ pub fn Pairing.passes(self) -> Bool {
 
 pub fn Pairing.involves(self, role: Role) -> Bool { @role == role or @surface == role }
 
-pub fn Pairing.title(self) -> Text { "{@role.title} on {@surface.title.lower_ascii()}" }
+pub fn Pairing.title(self, design: Design) -> Text {
+  "{design.title(@role)} on {design.title(@surface).lower_ascii()}"
+}
 
 pub fn measure(theme: Theme, role: Role, surface: Role) -> Pairing {
   claim result.role == role and result.surface == surface and result.mode == theme.mode
@@ -43,26 +45,27 @@ pub fn measure(theme: Theme, role: Role, surface: Role) -> Pairing {
 }
 
 pub fn all(theme: Theme) -> List<Pairing> {
-  claim every role: Role {
+  claim every role in theme.design.roles() {
     every surface in sits_on(role) {
       not role.is_checked() or result.has(measure(theme, role, surface))
     }
   }
 
   claim every pairing in result {
-    pairing.role.is_checked()
+    theme.design.roles().has(pairing.role)
+      and pairing.role.is_checked()
       and sits_on(pairing.role).has(pairing.surface)
       and pairing == measure(theme, pairing.role, pairing.surface)
   }
 
-  standard_roles
+  theme.design.roles()
     .filter(role => role.is_checked())
     .flat_map(role => sits_on(role).map(surface => measure(theme, role, surface)))
 }
 
 pub fn failures(theme: Theme) -> List<Pairing> {
   // No unreadable text goes unreported.
-  claim every role: Role {
+  claim every role in theme.design.roles() {
     every surface in sits_on(role) {
       role.kind != :text
         or contrast.ratio(theme.color(role), theme.color(surface)) >= theme.design.target
@@ -71,7 +74,7 @@ pub fn failures(theme: Theme) -> List<Pairing> {
   }
 
   // Nor does an edge or a shape that's below 3 to 1.
-  claim every role: Role {
+  claim every role in theme.design.roles() {
     every surface in sits_on(role) {
       role.kind != :mark
         or contrast.ratio(theme.color(role), theme.color(surface)) >= 300

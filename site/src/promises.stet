@@ -77,7 +77,6 @@ pub spec fn are_untroubled(design: Design, mode: Mode, settled: Swatches) -> Boo
 
 pub spec fn is_readable(design: Design, role: Role, color: Rgb, settled: Swatches) -> Bool {
   every below in sits_on(role) {
-    settled.has(below)
-      and contrast.ratio(color, settled[below].color) >= design.needed_by(role)
+    settled.has(below) and contrast.ratio(color, settled[below].color) >= design.needed_by(role)
   }
 }

@@ -3,13 +3,13 @@
 import ./pairings { failures }
 import ./ramp { darkest }
 import ./rgb { Rgb }
-import ./roles { Role, standard_roles }
+import ./roles { Role }
 import ./theme { Theme }
 
 // The pin whose removal would leave `failing` in the fewest failures. It has to help both that role
 // and the theme as a whole.
 pub fn costliest_pin(theme: Theme, failing: Role) -> Role? {
-  suspects = standard_roles.filter(role => cost_of(theme, role) > 0)
+  suspects = theme.design.roles().filter(role => cost_of(theme, role) > 0)
   outcomes = suspects.map(role => (role, failures_of(with_pin(theme, role, none), failing)))
   (pin, left) = try outcomes.min_by(outcome => outcome.1)
   if left < failures_of(theme, failing) { pin } else { none }

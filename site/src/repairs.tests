@@ -1,5 +1,6 @@
 import random
 import ./design { Design, Target }
+import ./roles { standard_roles }
 
 fn pinning(pins: [(Role, u32)], target: Target = 450) -> Theme {
   var design = Design { target }

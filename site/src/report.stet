@@ -3,7 +3,7 @@ import json { Json }
 import ./contrast
 import ./design { Design, Mode }
 import ./pairings { Pairing }
-import ./roles { Role, sits_on, standard_roles }
+import ./roles { Role, sits_on }
 import ./theme { Theme }
 
 // A ratio that's written with two places, as in 4.50.
@@ -25,13 +25,13 @@ pub Report is Json
 
 pub fn Report.new(design: Design) -> Report {
   // Both themes have the same names, which are those of all the roles.
-  claim result.light.colors.size == result.dark.colors.size == standard_roles.size
-  claim every at, role in standard_roles {
-    result.light.colors[at].name == result.dark.colors[at].name == role.token()
+  claim result.light.colors.size == result.dark.colors.size == design.roles().size
+  claim every at, role in design.roles() {
+    result.light.colors[at].name == result.dark.colors[at].name == design.token(role)
   }
 
   // A pin is exported just as it was given.
-  claim every at, role in standard_roles {
+  claim every at, role in design.roles() {
     (if design.pinned(:light, role) is some(pin) { result.light.colors[at].hex == pin.hex() })
       and (if design.pinned(:dark, role) is some(pin) { result.dark.colors[at].hex == pin.hex() })
   }
@@ -68,15 +68,15 @@ pub spec fn describes(report: ThemeReport, theme: Theme) -> Bool {
 }
 
 spec fn has_colors_of(colors: [NamedColor], theme: Theme) -> Bool {
-  colors.size == standard_roles.size and every at, role in standard_roles {
-    colors[at].name == role.token()
+  colors.size == theme.design.roles().size and every at, role in theme.design.roles() {
+    colors[at].name == theme.design.token(role)
       and colors[at].hex == theme.color(role).hex()
       and colors[at].pinned == theme.design.pins.has((theme.mode, role))
   }
 }
 
 spec fn has_every_pairing(rows: [CheckedPairing], theme: Theme) -> Bool {
-  every role: Role {
+  every role in theme.design.roles() {
     every surface in sits_on(role) {
       if role.kind is :text | :mark {
         any row in rows { is_row_for(row, theme, role, surface) }
@@ -87,7 +87,7 @@ spec fn has_every_pairing(rows: [CheckedPairing], theme: Theme) -> Bool {
 
 spec fn has_only_pairings(rows: [CheckedPairing], theme: Theme) -> Bool {
   every row in rows {
-    any role: Role {
+    any role in theme.design.roles() {
       any surface in sits_on(role) {
         role.kind is :text | :mark and is_row_for(row, theme, role, surface)
       }
@@ -101,8 +101,8 @@ spec fn is_row_for(row: CheckedPairing, theme: Theme, role: Role, surface: Role)
 
   ratio = contrast.ratio(theme.color(role), theme.color(surface))
   needs = if role.kind == :text { theme.design.target } else { 300 }
-  row.color == role.token()
-    and row.background == surface.token()
+  row.color == theme.design.token(role)
+    and row.background == theme.design.token(surface)
     and row.ratio.units == ratio
     and row.needs.units == needs
     and row.passes == (ratio >= needs)
@@ -112,13 +112,17 @@ fn report_on(theme: Theme) -> ThemeReport {
   claim describes(result, theme)
 
   ThemeReport {
-    colors: standard_roles.map(role => named_color(theme, role)),
+    colors: theme.design.roles().map(role => named_color(theme, role)),
     pairings: checked_pairings(theme),
   }
 }
 
 fn named_color(theme: Theme, role: Role) -> NamedColor {
-  NamedColor { name: role.token(), hex: theme.color(role).hex(), pinned: theme.is_pinned(role) }
+  NamedColor {
+    name: theme.design.token(role),
+    hex: theme.color(role).hex(),
+    pinned: theme.is_pinned(role),
+  }
 }
 
 fn checked_pairings(theme: Theme) -> List<CheckedPairing> {
@@ -126,15 +130,15 @@ fn checked_pairings(theme: Theme) -> List<CheckedPairing> {
   claim has_only_pairings(result, theme)
 
   measured = pairings.all(theme)
-  rows = measured.map(checked_pairing)
+  rows = measured.map(pairing => checked_pairing(theme, pairing))
   prove every at, pairing in measured { is_row_for(rows[at], theme, pairing.role, pairing.surface) }
   rows
 }
 
-fn checked_pairing(pairing: Pairing) -> CheckedPairing {
+fn checked_pairing(theme: Theme, pairing: Pairing) -> CheckedPairing {
   CheckedPairing {
-    color: pairing.role.token(),
-    background: pairing.surface.token(),
+    color: theme.design.token(pairing.role),
+    background: theme.design.token(pairing.surface),
     ratio: Figure.units(pairing.ratio()),
     needs: Figure.units(pairing.needed),
     passes: pairing.passes(),

@@ -14,47 +14,47 @@ pub table Group | title: Str {
   accents       | "Accents"
 }
 
-pub table Role            | title: Str                | group: Group | kind: Kind {
-  page                    | "Page"                    | :page        | :surface
-  text                    | "Text"                    | :page        | :text
-  muted_text              | "Muted text"              | :page        | :text
-  card                    | "Card"                    | :cards       | :surface
-  table_header            | "Table header"            | :cards       | :surface
-  selected_row            | "Selected row"            | :cards       | :surface
-  border                  | "Border"                  | :cards       | :divider
-  card_text               | "Card text"               | :cards       | :text
-  card_muted_text         | "Card muted text"         | :cards       | :text
-  table_header_text       | "Table header text"       | :cards       | :text
-  selected_row_text       | "Selected row text"       | :cards       | :text
-  selected_row_muted_text | "Selected row muted text" | :cards       | :text
-  sidebar                 | "Sidebar"                 | :sidebar     | :surface
-  sidebar_text            | "Sidebar text"            | :sidebar     | :text
-  current_item            | "Current item"            | :sidebar     | :surface
-  current_item_text       | "Current item text"       | :sidebar     | :text
-  button                  | "Button"                  | :buttons     | :surface
-  button_text             | "Button text"             | :buttons     | :text
-  hovered_button          | "Hovered button"          | :buttons     | :surface
-  hovered_button_text     | "Hovered button text"     | :buttons     | :text
-  pressed_button          | "Pressed button"          | :buttons     | :surface
-  pressed_button_text     | "Pressed button text"     | :buttons     | :text
-  button_edge             | "Button edge"             | :buttons     | :mark
-  field                   | "Field"                   | :fields      | :surface
-  field_edge              | "Field edge"              | :fields      | :mark
-  field_text              | "Field text"              | :fields      | :text
-  placeholder             | "Placeholder"             | :fields      | :text
-  success                 | "Success"                 | :statuses    | :surface
-  success_text            | "Success text"            | :statuses    | :text
-  warning                 | "Warning"                 | :statuses    | :surface
-  warning_text            | "Warning text"            | :statuses    | :text
-  danger                  | "Danger"                  | :statuses    | :surface
-  danger_text             | "Danger text"             | :statuses    | :text
-  card_success_text       | "Card success text"       | :statuses    | :text
-  card_danger_text        | "Card danger text"        | :statuses    | :text
-  link                    | "Link"                    | :accents     | :text
-  card_link               | "Card link"               | :accents     | :text
-  selected_row_link       | "Selected row link"       | :accents     | :text
-  focus_ring              | "Focus ring"              | :accents     | :mark
-  chart                   | "Chart"                   | :accents     | :mark
+pub table Role            | group: Group | kind: Kind {
+  page                    | :page        | :surface
+  text                    | :page        | :text
+  muted_text              | :page        | :text
+  card                    | :cards       | :surface
+  table_header            | :cards       | :surface
+  selected_row            | :cards       | :surface
+  border                  | :cards       | :divider
+  card_text               | :cards       | :text
+  card_muted_text         | :cards       | :text
+  table_header_text       | :cards       | :text
+  selected_row_text       | :cards       | :text
+  selected_row_muted_text | :cards       | :text
+  sidebar                 | :sidebar     | :surface
+  sidebar_text            | :sidebar     | :text
+  current_item            | :sidebar     | :surface
+  current_item_text       | :sidebar     | :text
+  button                  | :buttons     | :surface
+  button_text             | :buttons     | :text
+  hovered_button          | :buttons     | :surface
+  hovered_button_text     | :buttons     | :text
+  pressed_button          | :buttons     | :surface
+  pressed_button_text     | :buttons     | :text
+  button_edge             | :buttons     | :mark
+  field                   | :fields      | :surface
+  field_edge              | :fields      | :mark
+  field_text              | :fields      | :text
+  placeholder             | :fields      | :text
+  success                 | :statuses    | :surface
+  success_text            | :statuses    | :text
+  warning                 | :statuses    | :surface
+  warning_text            | :statuses    | :text
+  danger                  | :statuses    | :surface
+  danger_text             | :statuses    | :text
+  card_success_text       | :statuses    | :text
+  card_danger_text        | :statuses    | :text
+  link                    | :accents     | :text
+  card_link               | :accents     | :text
+  selected_row_link       | :accents     | :text
+  focus_ring              | :accents     | :mark
+  chart                   | :accents     | :mark
 }
 
 // The roles that every design has. A theme is worked out in this order, so each role comes after
@@ -116,14 +116,6 @@ pub table leaders(role: Role) -> List<Role> {
   :card_success_text => [:success_text]
   :card_danger_text  => [:danger_text]
   else               => []
-}
-
-// The name that a role is exported under, such as "pressed-button".
-pub fn Role.token(self) -> Text { @name.replace("_", "-") }
-
-// If two roles shared a name, one would overwrite the other in a stylesheet.
-claim every a: Role {
-  every b: Role { a == b or a.token() != b.token() }
 }
 
 pub fn Role.is_checked(self) -> Bool { @kind is :text | :mark }

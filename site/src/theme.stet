@@ -9,11 +9,11 @@ import ./promises {
 import ./ramp { Ramp, level_of }
 import ./recipes
 import ./rgb { Rgb, black, white }
-import ./roles { Role, leaders, sits_on, standard_roles }
+import ./roles { Role, leaders, sits_on }
 import ./swatch { Swatch, Swatches, Wish }
 
 pub type Theme { pub readonly design: Design, pub readonly mode: Mode, swatches: Swatches }
-  claim every role in standard_roles { @swatches.has(role) }
+  claim every role in @design.roles() { @swatches.has(role) }
   claim every role, swatch in @swatches { keeps_rules(@design, @mode, role, swatch, @swatches) }
   claim every role, swatch in @swatches {
     follows_leader(@design, @mode, role, swatch.color, @swatches)
@@ -25,8 +25,8 @@ pub fn Theme.new(design: Design, mode: Mode) -> Theme {
 
   ramps = Ramps(design.brand, design.warmth)
   var swatches: Swatches = Map()
-  for at, role in standard_roles {
-    invariant every done in standard_roles[..at] { swatches.has(done) }
+  for at, role in design.roles() {
+    invariant every done in design.roles()[..at] { swatches.has(done) }
     invariant every done, swatch in swatches { keeps_rules(design, mode, done, swatch, swatches) }
     invariant every done, swatch in swatches {
       follows_leader(design, mode, done, swatch.color, swatches)

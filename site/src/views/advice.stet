@@ -49,7 +49,9 @@ view Offer() {
 
 view Blame() {
   if repairs.costliest_pin(selection.theme, selection.role) is some(role) {
-    <p>"A pin is in the way. Changing the one on “{role.title}” would help most."</p>
+    <p>
+      "A pin is in the way. Changing the one on “{studio.current.title(role)}” would help most."
+    </p>
     <button class="small" on.click={selection.select(selection.mode, role)}>
       "Go to that pin"
     </button>

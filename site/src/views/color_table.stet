@@ -3,7 +3,7 @@ import fields
 import icons { Icon }
 import extra/data_table
 import ../origins
-import ../roles { Role, standard_roles }
+import ../roles { Role }
 import ../selection
 import ../studio
 import ../theme { Theme }
@@ -11,16 +11,18 @@ import ../theme { Theme }
 data ColorRow { role: Role, name: Text, group: Text }
 pub ColorRow is fields.Fields
 
-const rows = standard_roles.map(role => ColorRow { role, name: role.token(), group: role.group.title })
-
 pub view ColorTable() {
+  live rows = studio.current.roles().map(role => {
+    ColorRow { role, name: studio.current.token(role), group: role.group.title }
+  })
+
   live columns = [
     data_table.column("name", "Name", width: 225),
     data_table.column("group", "Group", filter: true, width: 110, cell_class: "wide-only"),
     data_table.column("light", "Light", has_data: false),
     data_table.column("dark", "Dark", has_data: false),
   ]
-  live table = data_table.table(rows, row => row.name, @columns, is_paged: false)
+  live table = data_table.table(@rows, row => row.name, @columns, is_paged: false)
 
   <data_table.Toolbar table={@table}/>
   <data_table.Table table={@table} label="Colors">

@@ -21,7 +21,7 @@ pub fn shows_design(tab: BrowserTab, design: Design) -> Bool {
 }
 
 pub fn inspect(tab: BrowserTab, mode: Mode, role: Role) {
-  tab.type(css("#inspector select"), role.title)
+  tab.type(css("#inspector select"), Design {}.title(role))
   tab.click("In {mode.name}")
 }
 

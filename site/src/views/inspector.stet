@@ -5,7 +5,7 @@ import ../families { Family }
 import ../origins
 import ../pairings
 import ../ramp { shade_number, stops }
-import ../roles { Group, Role, standard_roles }
+import ../roles { Group }
 import ../selection
 import ../studio
 import ./advice { Advice }
@@ -40,15 +40,19 @@ pub view Inspector() {
 }
 
 view RoleSelect() {
+  live roles = studio.current.roles()
+
   <select
     aria-label="Role"
-    value={selection.role}
-    on.change={selection.select(selection.mode, value)}
+    value={studio.current.slug(selection.role)}
+    on.change={
+      if studio.current.role_for(value) is some(role) { selection.select(selection.mode, role) }
+    }
   >
     for group in Group.all {
       <optgroup label={group.title}>
-        for role in standard_roles if role.group == group {
-          <option value={role.name}>{role.title}</option>
+        for role in @roles if role.group == group {
+          <option value={studio.current.slug(role)}>{studio.current.title(role)}</option>
         }
       </optgroup>
     }
@@ -112,7 +116,7 @@ view Neighbors() {
       other = if @is_surface { pairing.role } else { pairing.surface }
       <button class="plain neighbor" on.click={selection.select(selection.mode, other)}>
         <Specimen pairing={pairing}/>
-        <span class="name">" {other.title} "</span>
+        <span class="name">" {studio.current.title(other)} "</span>
         <Score pairing={pairing}/>
       </button>
     }

@@ -1,6 +1,7 @@
 import test_tabs { css, open_tab }
 import ../design { Design }
 import ../rgb { Rgb }
+import ../roles { Role }
 import ./helpers { inspect, is_drawn, pin, shows_design }
 
 with test_tabs

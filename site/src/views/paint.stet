@@ -12,7 +12,7 @@ pub view Surface(theme: Theme, fill: Role, children: view(), ...div) {
   <div
     class="part"
     role="presentation"
-    data-surface={fill.name}
+    data-surface={theme.design.slug(fill)}
     style.background-color="{theme.color(fill).css()}"
     class.selected={selection.is_selected(theme.mode, fill)}
     on.click={selection.select_clicked(event, theme.mode, fill)}
@@ -30,15 +30,15 @@ pub view Words(theme: Theme, ink: Role, over: Role, children: view(), ...span) {
     class="part words"
     role="presentation"
     class.failing={not @pairing.passes()}
-    data-ink={ink.name}
-    data-over={over.name}
+    data-ink={theme.design.slug(ink)}
+    data-over={theme.design.slug(over)}
     style.color="{@pairing.color.css()}"
     class.selected={selection.is_selected(theme.mode, ink)}
     on.click={selection.select_clicked(event, theme.mode, ink)}
     ...
   >
     children()
-    <Flag pairing={@pairing}/>
+    <Flag theme={theme} pairing={@pairing}/>
   </span>
 }
 
@@ -52,16 +52,16 @@ pub view Edge(theme: Theme, ink: Role, over: Role, inside: Role? = none, childre
   <div
     class="part edge"
     role="presentation"
-    data-ink={ink.name}
-    data-over={over.name}
-    data-inside={inside?.name}
+    data-ink={theme.design.slug(ink)}
+    data-over={theme.design.slug(over)}
+    data-inside={inside.map(surface => theme.design.slug(surface))}
     style.color="{@weakest.color.css()}"
     class.selected={selection.is_selected(theme.mode, ink)}
     on.click={selection.select_clicked(event, theme.mode, ink)}
     ...
   >
     children()
-    if ink.is_checked() { <Flag pairing={@weakest}/> }
+    if ink.is_checked() { <Flag theme={theme} pairing={@weakest}/> }
   </div>
 }
 
@@ -72,21 +72,22 @@ pub view Bars(theme: Theme, over: Role, percents: [Int]) {
     class="part bars"
     role="presentation"
     data-ink="chart"
-    data-over={over.name}
+    data-over={theme.design.slug(over)}
     style.color="{@pairing.color.css()}"
     class.selected={selection.is_selected(theme.mode, :chart)}
     on.click={selection.select_clicked(event, theme.mode, :chart)}
   >
     for day, percent in percents key day { <i style.height="{percent}%"></i> }
-    <Flag pairing={@pairing}/>
+    <Flag theme={theme} pairing={@pairing}/>
   </div>
 }
 
-view Flag(pairing: Pairing) {
+view Flag(theme: Theme, pairing: Pairing) {
   if pairing.passes() { return }
 
   ratio = contrast.measured_text(pairing.ratio())
-  label = "{pairing.title()} fails: it has {ratio} and needs {contrast.target_text(pairing.needed)}"
+  needed = contrast.target_text(pairing.needed)
+  label = "{pairing.title(theme.design)} fails: it has {ratio} and needs {needed}"
 
   <span class="flag" role="img" aria-label={label} data-tip={label}>
     <Icon name={icons.x}/>{ratio}

@@ -2,7 +2,7 @@
 import fields
 import extra/data_table
 import ../contrast
-import ../design { Mode }
+import ../design { Design, Mode }
 import ../pairings { Pairing }
 import ../roles { Role }
 import ../selection
@@ -21,12 +21,12 @@ data PairingRow {
 
 pub PairingRow is fields.Fields
 
-fn row_for(pairing: Pairing) -> PairingRow {
+fn row_for(design: Design, pairing: Pairing) -> PairingRow {
   PairingRow {
     mode: pairing.mode,
     role: pairing.role,
     surface: pairing.surface,
-    title: pairing.title(),
+    title: pairing.title(design),
     ratio: pairing.ratio(),
     needed: pairing.needed,
     verdict: if pairing.passes() { "Passes" } else { "Fails" },
@@ -34,7 +34,9 @@ fn row_for(pairing: Pairing) -> PairingRow {
 }
 
 pub view PairingTable() {
-  live rows = (pairings.all(studio.light) + pairings.all(studio.dark)).map(row_for)
+  live rows = (pairings.all(studio.light) + pairings.all(studio.dark)).map(
+    pairing => row_for(studio.current, pairing)
+  )
   live columns = [
     data_table.column("title", "Pairing"),
     data_table.column("mode", "Theme", filter: true, width: 90),

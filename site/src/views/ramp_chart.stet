@@ -3,7 +3,7 @@ import widgets/list_keys
 import ../families { Family }
 import ../origins
 import ../ramp { Level, darkest, shade_number }
-import ../roles { Role, standard_roles }
+import ../roles { Role }
 import ../selection
 import ../studio
 import ../theme { Theme }
@@ -67,7 +67,8 @@ view Strip(family: Family) {
 }
 
 view Markers(theme: Theme, family: Family) {
-  live roles = standard_roles.filter(role => theme.swatch(role).wish.source == :family(family))
+  live roles =
+    theme.design.roles().filter(role => theme.swatch(role).wish.source == :family(family))
 
   <span class="side-icon muted" class.above={theme.mode == :light}>
     <ModeIcon mode={theme.mode}/>
@@ -84,7 +85,7 @@ view Markers(theme: Theme, family: Family) {
 }
 
 view Marker(theme: Theme, role: Role) {
-  label = "{role.title} in {theme.mode.name}: {origins.origin(theme, role)}"
+  label = "{theme.design.title(role)} in {theme.mode.name}: {origins.origin(theme, role)}"
 
   <button
     class="plain marker"
