@@ -3,7 +3,8 @@ import json { Json }
 import ./contrast { Ratio }
 import ./ramp { Warmth }
 import ./rgb { Rgb, black, white }
-import ./roles { Role, standard_roles }
+import ./roles { Role, SurfaceId, leaders, same_kind_on }
+import ./surfaces { OwnSurface, OwnSurfaces, has_role }
 
 pub table Mode | title: Str | strongest_ink: Rgb {
   light        | "Light"    | black
@@ -14,22 +15,25 @@ pub table Mode | title: Str | strongest_ink: Rgb {
 pub type Target = Int where 300 <= it <= contrast.greatest
 
 // WCAG asks this much of edges and shapes, whatever it asks of text.
-const mark_contrast = 300
+pub const mark_contrast = 300
 
 pub data Design {
   brand: Rgb = Rgb(0x5b4bd6),
   warmth: Warmth = 20,
   target: Target = 450,
   pins: Map<(Mode, Role), Rgb> = Map(),
-}
+  surfaces: OwnSurfaces = [],
+} where every place, _ in pins { has_role(surfaces, place.1) }
 
 pub Design is Json
 
 // Every role that the design has, in the order of the exports.
-pub fn Design.roles(self) -> List<Role> { standard_roles }
+pub fn Design.roles(self) -> List<Role> { surfaces.roles_with(@surfaces) }
+
+pub fn Design.has(self, role: Role) -> Bool { has_role(@surfaces, role) }
 
 // The name that a role is exported under, such as "pressed-button".
-pub fn Design.token(self, role: Role) -> Text { role.name.replace("_", "-") }
+pub fn Design.token(self, role: Role) -> Text { surfaces.token(@surfaces, role) }
 
 // If two roles shared a name, one would overwrite the other in a stylesheet.
 pub proof fn names_differ(design: Design, a: Role, b: Role) {
@@ -70,6 +74,50 @@ pub fn Design.set_pin(edit self, mode: Mode, role: Role, color: Rgb?) {
   } else {
     _ = @pins.swap_remove((mode, role))
   }
+}
+
+pub fn Design.surface(self, id: SurfaceId) -> OwnSurface {
+  surfaces.find(@surfaces, id) else panic("there's no such surface")
+}
+
+// Adds a surface, or changes the one that has its id.
+pub fn Design.put_surface(edit self, surface: OwnSurface) {
+  claim if fails { identical(self, old self) } else { @surfaces.has(surface) }
+  claim identical(self, Design { ..old self, surfaces: @surfaces })
+  claim every other in old @surfaces { other.id == surface.id or @surfaces.has(other) }
+
+  changed = surfaces.with_surface(@surfaces, surface)
+  if surfaces.refusal_of(changed) is some(refusal) { fail refusal }
+  @surfaces = changed
+}
+
+pub fn Design.remove_surface(edit self, id: SurfaceId) {
+  claim surfaces.find(@surfaces, id) is none
+  claim every place: (Mode, Role) {
+    @pins.get(place) == if place.1.owner() == id { none } else { (old @pins).get(place) }
+  }
+
+  claim identical(self, Design { ..old self, pins: @pins, surfaces: @surfaces })
+
+  @surfaces = surfaces.without(@surfaces, @surface(id))
+  @pins.retain((place, _) => place.1.owner() != id)
+}
+
+// The roles whose pins a role follows, with the nearest first.
+pub fn Design.leaders(self, role: Role) -> List<Role> {
+  id = role.owner() else return leaders(role)
+  surfaces.beneath(@surfaces, id).flat_map(base => same_kind_on(base, role))
+}
+
+pub fn Design.pinned_leader(self, mode: Mode, role: Role) -> Role? {
+  @leaders(role).first_where(leader => @pinned(mode, leader) is not none)
+}
+
+// What a role sits on, if it's one of the designer's solid surfaces.
+pub fn Design.solid_base(self, role: Role) -> Role? {
+  :own_fill(id) = role else return none
+  surface = @surface(id)
+  if surface.fill == :solid { surface.base } else { none }
 }
 
 // Makes the changes that led from `before` to `after`, and keeps whatever those didn't touch.

@@ -1,4 +1,5 @@
 // Says in words where a role's color came from.
+import ./contrast
 import ./ramp { shade_number }
 import ./roles { Role }
 import ./theme { Theme }
@@ -22,6 +23,9 @@ pub fn explanation(theme: Theme, role: Role) -> Text {
   }
 
   move = if swatch.level > swatch.wish.level { "darkened" } else { "lightened" }
-  reason = if role.kind == :surface { "to make room for its text" } else { "to stand out more" }
+  wished = swatch.wish.ramp.shades[swatch.wish.level]
+  lacked_room = role.kind == :surface
+    and contrast.ratio(wished, swatch.wish.tone.strongest_ink) < theme.design.target
+  reason = if lacked_room { "to make room for its text" } else { "to stand out more" }
   "{origin(theme, role)}, {move} {reason}."
 }

@@ -1,4 +1,5 @@
 import ./design { Design }
+import ./designs { having, tooltip }
 import ./rgb { Rgb }
 
 test "an explanation has the ramp, and any move with its reason" {
@@ -10,4 +11,11 @@ test "an explanation has the ramp, and any move with its reason" {
   expect explanation(dark, :card) == "Pinned, so it never moves."
   expect explanation(dark, :field) == "From pinned card. Choose any color to pin it instead."
   expect explanation(dark, :card_muted_text).ends_with(", lightened to stand out more.")
+}
+
+test "a solid surface says whether it moved for its text or to stand out" {
+  expect explanation(Theme(Design { ..having([tooltip]), target: 1800 }, :light), :own_fill(2))
+    .ends_with(", darkened to make room for its text.")
+  expect explanation(Theme(having([tooltip], [(:card, 0x808080)]), :light), :own_fill(2))
+    .ends_with(", darkened to stand out more.")
 }

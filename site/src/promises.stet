@@ -3,7 +3,7 @@
 import ./contrast
 import ./design { Design, Mode }
 import ./rgb { Rgb, black, white }
-import ./roles { Role, leaders, sits_on }
+import ./roles { Role, sits_on }
 import ./swatch { Swatch, Swatches }
 
 // A pinned role has exactly its pin's color. Any other surface leaves room for white or black text.
@@ -42,7 +42,7 @@ pub spec fn follows_leader(
 pub spec fn followed_pin(design: Design, mode: Mode, role: Role) -> Rgb? {
   opaque
 
-  leader = try leaders(role).first_where(other => design.pinned(mode, other) is not none)
+  leader = try design.leaders(role).first_where(other => design.pinned(mode, other) is not none)
   design.pinned(mode, leader)
 }
 
@@ -53,8 +53,8 @@ pub spec fn keeps_pins(design: Design, mode: Mode, settled: Swatches) -> Bool {
 }
 
 // This is why nothing fails without a pin. Every surface leaves room for its tone's strongest ink,
-// and all but the buttons have the theme's tone, so that ink suits all of a role's surfaces at
-// once.
+// and all but the buttons and the designer's own have the theme's tone, so that ink suits all of a
+// role's surfaces at once.
 pub spec fn is_untroubled(
   design: Design,
   mode: Mode,
@@ -65,7 +65,7 @@ pub spec fn is_untroubled(
   tone = swatch.wish.tone
   match role.kind {
     :surface => contrast.ratio(swatch.color, tone.strongest_ink) >= design.target
-      and (tone == mode or role.group == :buttons)
+      and (tone == mode or role.group is :buttons | :own)
     :text | :mark => is_readable(design, role, swatch.color, settled)
     :divider => true
   }

@@ -1,12 +1,14 @@
 // Where each role would go if contrast didn't matter. This is all a matter of taste, and
 // theme.stet keeps its rules whatever the levels here are.
 import ./contrast
-import ./design { Mode }
+import ./design { Design, Mode, Target }
 import ./families { Family, Ramps }
+import ./fitting { fit }
 import ./ramp { Level, Ramp, darkest, level_of }
 import ./rgb { Rgb, white }
-import ./roles { Role }
-import ./swatch { Swatches, Wish }
+import ./roles { Role, SurfaceId }
+import ./surfaces { OwnSurface }
+import ./swatch { Swatch, Swatches, Wish, tone_of }
 
 // Each pair of numbers is for a role on a light surface, and then on a dark one.
 type Recipe =
@@ -16,6 +18,8 @@ type Recipe =
   | like(Role, Level, Level)  // A shade of another role's ramp, or the pin behind it if that suits.
   | brand_fill
   | button_state(Int)  // So many levels from the button.
+  | own_fill(SurfaceId)
+  | own_ink(SurfaceId, Level, Level)  // Like the pin that it follows, or else a shade of its own.
 
 table recipe(role: Role) -> Recipe {
   :page                    => :shade(:gray, 7, 182)
@@ -58,11 +62,22 @@ table recipe(role: Role) -> Recipe {
   :selected_row_link       => :like(:card_link, 106, 58)
   :focus_ring              => :shade(:brand, 90, 68)
   :chart                   => :shade(:brand, 76, 84)
+  :own_fill(id)            => :own_fill(id)
+  :own_text(id)            => :own_ink(id, 164, 14)
+  :own_muted_text(id)      => :own_ink(id, 112, 60)
+  :own_link(id)            => :own_ink(id, 106, 58)
 }
 
 // `ground` says whether the role's home is light or dark. `settled` has the roles before this one.
-pub fn wish_for(role: Role, ground: Mode, brand: Rgb, ramps: Ramps, settled: Swatches) -> Wish {
-  claim role == :button or result.tone == ground
+pub fn wish_for(
+  design: Design,
+  mode: Mode,
+  role: Role,
+  ground: Mode,
+  ramps: Ramps,
+  settled: Swatches,
+) -> Wish {
+  claim role is :button | :own_fill(_) or result.tone == ground
 
   match recipe(role) {
     :shade(family, on_light, on_dark) =>
@@ -76,20 +91,54 @@ pub fn wish_for(role: Role, ground: Mode, brand: Rgb, ramps: Ramps, settled: Swa
       level = settled[other].level + if ground == :light { on_light } else { on_dark }
       on_ramp(ramps, family, level.clamp(0, darkest), ground)
     }
-    :like(other, on_light, on_dark) => {
-      leader = settled[other]
-      if leader.wish.source is :pin(_) and leader.wish.tone == ground { return leader.wish }
-      Wish { ..leader.wish, level: if ground == :light { on_light } else { on_dark }, tone: ground }
-    }
+    :like(other, on_light, on_dark) =>
+      like(settled[other], if ground == :light { on_light } else { on_dark }, ground)
     :brand_fill => {
-      (level, tone) = brand_fill(brand, ground)
+      (level, tone) = brand_fill(design.brand, ground)
       on_ramp(ramps, :brand, level, tone)
     }
     :button_state(distance) => {
       button = settled[Role.button]
       Wish { ..button.wish, level: button_state(button.level, ground, distance), tone: ground }
     }
+    :own_fill(id) => own_fill(design.surface(id), design.target, ramps, settled)
+    :own_ink(id, on_light, on_dark) => {
+      level = if ground == :light { on_light } else { on_dark }
+      if design.pinned_leader(mode, role) is some(leader) {
+        return like(settled[leader], level, ground)
+      }
+
+      on_ramp(
+        ramps,
+        if role is :own_link(_) { :brand } else { design.surface(id).tint },
+        level,
+        ground,
+      )
+    }
   }
+}
+
+fn like(leader: Swatch, level: Level, ground: Mode) -> Wish {
+  if leader.wish.source is :pin(_) and leader.wish.tone == ground { return leader.wish }
+  Wish { ..leader.wish, level, tone: ground }
+}
+
+// A soft fill steps toward the middle of its ramp, as a pill does. Where its text leaves it no room
+// for that, it steps the other way, so that it still shows.
+fn own_fill(surface: OwnSurface, target: Target, ramps: Ramps, settled: Swatches) -> Wish {
+  base = settled[surface.base]
+  ground = tone_of(base.color)
+  if surface.fill == :solid {
+    (level, tone) = if ground == :light { (144, Mode.dark) } else { (36, Mode.light) }
+    return on_ramp(ramps, surface.tint, level, tone)
+  }
+
+  ramp = ramps.get(surface.tint)
+  step = if ground == :light { 17 } else { -20 }
+  (inward, outward) = ((base.level + step).clamp(0, darkest), (base.level - step).clamp(0, darkest))
+  inward_step = (fit(ramp, inward, [ground.strongest_ink], target) - base.level).abs()
+  outward_step = (fit(ramp, outward, [ground.strongest_ink], target) - base.level).abs()
+  on_ramp(ramps, surface.tint, if inward_step >= outward_step { inward } else { outward }, ground)
 }
 
 fn on_ramp(ramps: Ramps, family: Family, level: Level, tone: Mode) -> Wish {

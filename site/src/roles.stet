@@ -12,49 +12,57 @@ pub table Group | title: Str {
   fields        | "Fields"
   statuses      | "Statuses"
   accents       | "Accents"
+  own           | "Your own"
 }
 
-pub table Role            | group: Group | kind: Kind {
-  page                    | :page        | :surface
-  text                    | :page        | :text
-  muted_text              | :page        | :text
-  card                    | :cards       | :surface
-  table_header            | :cards       | :surface
-  selected_row            | :cards       | :surface
-  border                  | :cards       | :divider
-  card_text               | :cards       | :text
-  card_muted_text         | :cards       | :text
-  table_header_text       | :cards       | :text
-  selected_row_text       | :cards       | :text
-  selected_row_muted_text | :cards       | :text
-  sidebar                 | :sidebar     | :surface
-  sidebar_text            | :sidebar     | :text
-  current_item            | :sidebar     | :surface
-  current_item_text       | :sidebar     | :text
-  button                  | :buttons     | :surface
-  button_text             | :buttons     | :text
-  hovered_button          | :buttons     | :surface
-  hovered_button_text     | :buttons     | :text
-  pressed_button          | :buttons     | :surface
-  pressed_button_text     | :buttons     | :text
-  button_edge             | :buttons     | :mark
-  field                   | :fields      | :surface
-  field_edge              | :fields      | :mark
-  field_text              | :fields      | :text
-  placeholder             | :fields      | :text
-  success                 | :statuses    | :surface
-  success_text            | :statuses    | :text
-  warning                 | :statuses    | :surface
-  warning_text            | :statuses    | :text
-  danger                  | :statuses    | :surface
-  danger_text             | :statuses    | :text
-  card_success_text       | :statuses    | :text
-  card_danger_text        | :statuses    | :text
-  link                    | :accents     | :text
-  card_link               | :accents     | :text
-  selected_row_link       | :accents     | :text
-  focus_ring              | :accents     | :mark
-  chart                   | :accents     | :mark
+// This stays with one of a designer's own surfaces when it's renamed, and so its pins do too.
+pub type SurfaceId = u32
+
+pub table Role              | group: Group | kind: Kind {
+  page                      | :page        | :surface
+  text                      | :page        | :text
+  muted_text                | :page        | :text
+  card                      | :cards       | :surface
+  table_header              | :cards       | :surface
+  selected_row              | :cards       | :surface
+  border                    | :cards       | :divider
+  card_text                 | :cards       | :text
+  card_muted_text           | :cards       | :text
+  table_header_text         | :cards       | :text
+  selected_row_text         | :cards       | :text
+  selected_row_muted_text   | :cards       | :text
+  sidebar                   | :sidebar     | :surface
+  sidebar_text              | :sidebar     | :text
+  current_item              | :sidebar     | :surface
+  current_item_text         | :sidebar     | :text
+  button                    | :buttons     | :surface
+  button_text               | :buttons     | :text
+  hovered_button            | :buttons     | :surface
+  hovered_button_text       | :buttons     | :text
+  pressed_button            | :buttons     | :surface
+  pressed_button_text       | :buttons     | :text
+  button_edge               | :buttons     | :mark
+  field                     | :fields      | :surface
+  field_edge                | :fields      | :mark
+  field_text                | :fields      | :text
+  placeholder               | :fields      | :text
+  success                   | :statuses    | :surface
+  success_text              | :statuses    | :text
+  warning                   | :statuses    | :surface
+  warning_text              | :statuses    | :text
+  danger                    | :statuses    | :surface
+  danger_text               | :statuses    | :text
+  card_success_text         | :statuses    | :text
+  card_danger_text          | :statuses    | :text
+  link                      | :accents     | :text
+  card_link                 | :accents     | :text
+  selected_row_link         | :accents     | :text
+  focus_ring                | :accents     | :mark
+  chart                     | :accents     | :mark
+  own_fill(SurfaceId)       | :own         | :surface
+  own_text(SurfaceId)       | :own         | :text
+  own_muted_text(SurfaceId) | :own         | :text
+  own_link(SurfaceId)       | :own         | :text
 }
 
 // The roles that every design has. A theme is worked out in this order, so each role comes after
@@ -69,14 +77,15 @@ pub const standard_roles: List<Role> = [
   :focus_ring, :chart,
 ]
 
-claim every role: Role { standard_roles.has(role) }
+claim every role: Role { standard_roles.has(role) == (role.owner() is none) }
 
 claim every at, role in standard_roles {
   every other in sits_on(role) + leaders(role) { standard_roles[..at].has(other) }
 }
 
 // Every surface that a role is drawn on in the sample application. The first is its home, which
-// decides whether it starts from a light shade or a dark one.
+// decides whether it starts from a light shade or a dark one. The design says what one of the
+// designer's own surfaces sits on.
 pub table sits_on(role: Role) -> List<Role> {
   :page                                        => []
   :text or :muted_text or :card or :sidebar or :button => [:page]
@@ -98,6 +107,8 @@ pub table sits_on(role: Role) -> List<Role> {
   :danger_text                                 => [:danger]
   :card_success_text or :card_danger_text      => [:card]
   :link                                        => [:page]
+  :own_fill(_)                                 => []
+  :own_text(id) or :own_muted_text(id) or :own_link(id) => [:own_fill(id)]
 }
 
 claim every role: Role {
@@ -107,7 +118,8 @@ claim every role: Role {
 // Text never has to suit two surfaces at once.
 claim every role: Role { role.kind != :text or sits_on(role).size == 1 }
 
-// A role follows the first of these that's pinned, and has that very color if it's readable.
+// A standard role follows the first of these that's pinned, and has that very color if it's
+// readable.
 pub table leaders(role: Role) -> List<Role> {
   :table_header_text or :selected_row_muted_text => [:card_muted_text, :muted_text]
   :selected_row_text => [:card_text, :text]
@@ -116,6 +128,33 @@ pub table leaders(role: Role) -> List<Role> {
   :card_success_text => [:success_text]
   :card_danger_text  => [:danger_text]
   else               => []
+}
+
+// The text on one of a designer's own surfaces follows these, for each surface that's beneath it.
+pub table same_kind_on(base: Role, role: Role) -> List<Role> {
+  :own_fill(id) | :own_text(_)       => [:own_text(id)]
+  :own_fill(id) | :own_muted_text(_) => [:own_muted_text(id)]
+  :own_fill(id) | :own_link(_)       => [:own_link(id)]
+  :card         | :own_text(_)       => [:card_text, :text]
+  :card         | :own_muted_text(_) => [:card_muted_text, :muted_text]
+  :card         | :own_link(_)       => [:card_link, :link]
+  :sidebar      | :own_text(_)       => [:sidebar_text, :text]
+  _             | :own_text(_)       => [:text]
+  _             | :own_muted_text(_) => [:muted_text]
+  _             | :own_link(_)       => [:link]
+  _             | _                  => []
+}
+
+// The four roles that one of a designer's own surfaces brings.
+pub fn own_roles(id: SurfaceId) -> List<Role> {
+  [:own_fill(id), :own_text(id), :own_muted_text(id), :own_link(id)]
+}
+
+pub fn Role.owner(self) -> SurfaceId? {
+  match self {
+    :own_fill(id) | :own_text(id) | :own_muted_text(id) | :own_link(id) => id
+    else => none
+  }
 }
 
 pub fn Role.is_checked(self) -> Bool { @kind is :text | :mark }

@@ -1,8 +1,9 @@
 // A role's color in one theme, and how it came by it.
+import ./contrast
 import ./design { Mode }
 import ./families { Family }
 import ./ramp { Level, Ramp }
-import ./rgb { Rgb }
+import ./rgb { Rgb, black, white }
 import ./roles { Role }
 
 // Which ramp a color is on. Each pin has a ramp of its own, for the roles that follow it.
@@ -16,3 +17,7 @@ pub data Wish { source: Source, ramp: Frozen<Ramp>, level: Level, tone: Mode }
 pub data Swatch { color: Rgb, level: Level, wish: Wish }
 
 pub type Swatches = Map<Role, Swatch>
+
+pub fn tone_of(surface: Rgb) -> Mode {
+  if contrast.ratio(black, surface) >= contrast.ratio(white, surface) { :light } else { :dark }
+}

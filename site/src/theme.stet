@@ -1,16 +1,17 @@
 // Works out a theme from a design, one role at a time, from the page upward.
 import ./contrast
-import ./design { Design, Mode }
+import ./design { Design, Mode, Target, mark_contrast }
 import ./families { Ramps }
 import ./fitting { fit }
 import ./promises {
   are_untroubled, followed_pin, follows_leader, is_readable, is_untroubled, keeps_pins, keeps_rules,
 }
-import ./ramp { Ramp, level_of }
+import ./ramp { Level, Ramp, darkest, level_of }
 import ./recipes
-import ./rgb { Rgb, black, white }
-import ./roles { Role, leaders, sits_on }
-import ./swatch { Swatch, Swatches, Wish }
+import ./rgb { Rgb }
+import ./roles { Role, sits_on }
+import ./surfaces
+import ./swatch { Swatch, Swatches, Wish, tone_of }
 
 pub type Theme { pub readonly design: Design, pub readonly mode: Mode, swatches: Swatches }
   claim every role in @design.roles() { @swatches.has(role) }
@@ -25,8 +26,9 @@ pub fn Theme.new(design: Design, mode: Mode) -> Theme {
 
   ramps = Ramps(design.brand, design.warmth)
   var swatches: Swatches = Map()
-  for at, role in design.roles() {
-    invariant every done in design.roles()[..at] { swatches.has(done) }
+  order = design.roles().sorted_by(role => height(design, role))
+  for at, role in order {
+    invariant every done in order[..at] { swatches.has(done) }
     invariant every done, swatch in swatches { keeps_rules(design, mode, done, swatch, swatches) }
     invariant every done, swatch in swatches {
       follows_leader(design, mode, done, swatch.color, swatches)
@@ -38,6 +40,12 @@ pub fn Theme.new(design: Design, mode: Mode) -> Theme {
   }
 
   Theme { design, mode, swatches }
+}
+
+// A surface of the designer's own is settled after the standard roles, and after all that's beneath
+// it.
+fn height(design: Design, role: Role) -> Int {
+  if role.owner() is some(id) { surfaces.beneath(design.surfaces, id).size } else { 0 }
 }
 
 pub fn Theme.swatch(self, role: Role) -> read Swatch { @swatches[role] }
@@ -61,13 +69,33 @@ fn settle(design: Design, mode: Mode, role: Role, ramps: Ramps, settled: Swatche
     return Swatch { ..leader, wish: Wish { ..leader.wish, tone: ground } }
   }
 
-  wish = recipes.wish_for(role, ground, design.brand, ramps, settled)
-  level = fit(wish.ramp, wish.level, neighbors(role, wish.tone, settled), design.needed_by(role))
+  wish = recipes.wish_for(design, mode, role, ground, ramps, settled)
+  level = if design.solid_base(role) is some(base) {
+    fit_solid(wish, settled[base].color, design.target)
+  } else {
+    fit(wish.ramp, wish.level, neighbors(role, wish.tone, settled), design.needed_by(role))
+  }
+
   prove if role.is_checked() and are_untroubled(design, mode, settled) {
     is_readable(design, role, ground.strongest_ink, settled)
   }
 
   Swatch { color: wish.ramp.shades[level], level, wish }
+}
+
+// Moves a solid fill toward black or white, until it leaves room for its text and stands out from
+// its base.
+fn fit_solid(wish: Wish, base: Rgb, target: Target) -> Level {
+  (end, step) = if wish.tone == :dark { (darkest, 1) } else { (0, -1) }
+  var level = wish.level
+  while level != end {
+    shade = wish.ramp.shades[level]
+    has_room = contrast.ratio(shade, wish.tone.strongest_ink) >= target
+    if has_room and contrast.ratio(shade, base) >= mark_contrast { break }
+    level += step
+  }
+
+  level
 }
 
 // The pin that a role follows, if that meets the target where the role sits.
@@ -81,7 +109,7 @@ fn readable_leader(design: Design, mode: Mode, role: Role, settled: Swatches) ->
     not is_readable(design, role, pin, settled)
   }
 
-  leader = try leaders(role).first_where(other => design.pinned(mode, other) is not none)
+  leader = try design.pinned_leader(mode, role)
   pin = settled[leader]
   for below in sits_on(role) {
     if contrast.ratio(pin.color, settled[below].color) < design.target { return none }
@@ -110,8 +138,4 @@ fn neighbors(role: Role, tone: Mode, settled: Swatches) -> List<Rgb> {
     :text | :mark => sits_on(role).map(below => settled[below].color)
     :divider => []
   }
-}
-
-fn tone_of(surface: Rgb) -> Mode {
-  if contrast.ratio(black, surface) >= contrast.ratio(white, surface) { :light } else { :dark }
 }

@@ -1,5 +1,6 @@
 import random
 import ./families { Family }
+import ./rgb { white }
 import ./roles { standard_roles }
 
 fn pinning(mode: Mode, role: Role, code: u32) -> Theme {

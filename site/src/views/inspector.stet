@@ -51,7 +51,7 @@ view RoleSelect() {
   >
     for group in Group.all {
       <optgroup label={group.title}>
-        for role in @roles if role.group == group {
+        for role in @roles if role.group == group key role {
           <option value={studio.current.slug(role)}>{studio.current.title(role)}</option>
         }
       </optgroup>

@@ -76,7 +76,7 @@ view Markers(theme: Theme, family: Family) {
   <div class="track" class.above={theme.mode == :light}>
     for level in 0..=darkest by levels_per_column {
       <div class="pile">
-        for role in @roles if nearest_column(theme.swatch(role).level) == level {
+        for role in @roles if nearest_column(theme.swatch(role).level) == level key role {
           <Marker theme={theme} role={role}/>
         }
       </div>
