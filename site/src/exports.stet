@@ -43,8 +43,10 @@ fn rule(selector: Str, report: Report, mode: Mode, indent: Str = "") -> Text {
 
 fn pairings_comment(report: Report, mode: Mode) -> Text {
   var text = "\n/* Pairings in the {mode.name} theme\n"
-  for pairing in report.theme(mode).pairings {
-    title = "{pairing.color} on {pairing.background}".pad_end(40)
+  titles = report.theme(mode).pairings.map(pairing => "{pairing.color} on {pairing.background}")
+  width = max(40, titles.map(title => title.size).max() else 0)
+  for at, pairing in report.theme(mode).pairings {
+    title = titles[at].pad_end(width)
     ratio = "{pairing.ratio}".pad_start(5)
     text += "   {title} {ratio}  needs {pairing.needs}  {verdict(pairing)}\n"
   }

@@ -1,4 +1,7 @@
+import codec
+import sha256
 import ./design { Design, Target }
+import ./designs { any_design, banner, having, tooltip, tower }
 import ./plain_contrast
 import ./report { Figure }
 import ./rgb { Rgb, white }
@@ -34,12 +37,13 @@ test "the document has a table of colors, and one of pairings for each theme" {
   expect lines[dark_starts..].has("| warning-text | warning | 3.99 | 7.00 | FAILS |")
 }
 
-test "each of the stylesheet's three rules declares the same names" (design: Design) {
+test "each of the stylesheet's three rules declares the same names" (drawn: Design, seed: u64) {
+  design = each(drawn, any_design(seed))
   css = write(Report(design), :css)
   declared =
     css.lines().filter_map(line => line.trim().strip_prefix("--")).map(rest => "{rest.cut(':').0}")
   names = design.roles().map(role => design.token(role))
-  expect declared == names + names + names
+  expect declared == names + names + names and Set.of(names).size == names.size
 }
 
 test "the default design has 40 names and 29 passing pairings in each theme" {
@@ -51,9 +55,11 @@ test "the default design has 40 names and 29 passing pairings in each theme" {
 }
 
 test "WCAG's formula agrees with each verdict, going by the JSON alone" (
-  design: Design,
+  drawn: Design,
+  seed: u64,
   mode: Mode,
 ) {
+  design = each(drawn, any_design(seed))
   report = json.decode<Report>(write(Report(design), :json))
   hexes = Map.of(report.theme(mode).colors, color => (color.name, color.hex))
   for pairing in report.theme(mode).pairings {
@@ -98,7 +104,8 @@ fn read_declaration(words: [Text]) -> NamedColor? {
   }
 }
 
-test "the stylesheet's colors and pairings read back as the report's" (design: Design) {
+test "the stylesheet's colors and pairings read back as the report's" (drawn: Design, seed: u64) {
+  design = each(drawn, any_design(seed))
   report = Report(design)
   css = write(report, :css)
   for (selector, colors) in [
@@ -122,7 +129,8 @@ fn table_under(markdown: Str, heading: Str) -> List<List<Text>> {
   rows_between(section, "|-|", "").map(row => row.filter(word => word != "|"))
 }
 
-test "the document's colors and pairings read back as the report's" (design: Design) {
+test "the document's colors and pairings read back as the report's" (drawn: Design, seed: u64) {
+  design = each(drawn, any_design(seed))
   report = Report(design)
   markdown = write(report, :markdown)
   rows = table_under(markdown.replace("` (pinned)", "*").replace("`", ""), "Colors")
@@ -136,4 +144,32 @@ test "the document's colors and pairings read back as the report's" (design: Des
     expect table_under(markdown, "Pairings in the {mode.name} theme").map(read_pairing)
       == report.theme(mode).pairings.map(pairing => some(pairing))
   }
+}
+
+test "with no surface added, each export is byte for byte what it was before there were any" {
+  (format, digest) = each(
+    (Format.css, "3c5ac9572d1ef2359cdc62ba36cdefc0482e15373c66ec059987ccbb78f60e0e"),
+    (Format.json, "826e42972c4edf08c561e94e3a0ff2d3beeadc9d7b9bb77480076a2cbc1e4495"),
+    (Format.markdown, "d296dc4662fd7ac68779c3dc074652b0e18a24df4bdce41c53438f80bf4f446d"),
+  )
+
+  expect codec.hex(sha256.sha256(write(Report(Design {}), format))) == digest
+}
+
+test "a surface's four names come after the first 40, in the order that the surfaces were added" {
+  mode = each(Mode.light, Mode.dark)
+  (before, after) = (Report(Design {}), Report(having([banner, tooltip])))
+  expect after.theme(mode).colors[..40] == before.theme(mode).colors
+  expect after.theme(mode).colors[40..].map(color => color.name) == [
+    "banner", "banner-text", "banner-muted-text", "banner-link",
+    "tooltip", "tooltip-text", "tooltip-muted-text", "tooltip-link",
+  ]
+  expect after.theme(mode).pairings.map(pairing => pairing.passes) == List.filled(35, true)
+}
+
+test "twelve surfaces make 88 names and 65 pairings, whose figures line up in the stylesheet" {
+  report = Report(tower())
+  expect report.light.colors.size == 88 and report.dark.colors.size == 88
+  rows = write(report, :css).lines().filter(line => line.ends_with("passes"))
+  expect rows.size == 130 and rows.all(row => row.size == rows[0].size)
 }
