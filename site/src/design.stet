@@ -76,9 +76,7 @@ pub fn Design.set_pin(edit self, mode: Mode, role: Role, color: Rgb?) {
   }
 }
 
-pub fn Design.surface(self, id: SurfaceId) -> OwnSurface {
-  surfaces.find(@surfaces, id) else panic("there's no such surface")
-}
+pub fn Design.surface(self, id: SurfaceId) -> OwnSurface { surfaces.get(@surfaces, id) }
 
 // Adds a surface, or changes the one that has its id.
 pub fn Design.put_surface(edit self, surface: OwnSurface) {
@@ -99,8 +97,18 @@ pub fn Design.remove_surface(edit self, id: SurfaceId) {
 
   claim identical(self, Design { ..old self, pins: @pins, surfaces: @surfaces })
 
-  @surfaces = surfaces.without(@surfaces, @surface(id))
-  @pins.retain((place, _) => place.1.owner() != id)
+  @set_surfaces(surfaces.without(@surfaces, id))
+}
+
+// The pins of any surface that isn't among these go with it.
+pub fn Design.set_surfaces(edit self, kept: OwnSurfaces) {
+  claim identical(self, Design { ..old self, pins: @pins, surfaces: kept })
+  claim every place: (Mode, Role) {
+    @pins.get(place) == if has_role(kept, place.1) { (old @pins).get(place) } else { none }
+  }
+
+  @pins.retain((place, _) => has_role(kept, place.1))
+  @surfaces = kept
 }
 
 // The roles whose pins a role follows, with the nearest first.
@@ -120,13 +128,15 @@ pub fn Design.solid_base(self, role: Role) -> Role? {
   if surface.fill == :solid { surface.base } else { none }
 }
 
-// Makes the changes that led from `before` to `after`, and keeps whatever those didn't touch.
+// Makes the changes that led from `before` to `after`, and keeps whatever those didn't touch. It
+// leaves the surfaces alone, and skips a pin on one that isn't here.
 pub fn Design.apply_changes(edit self, before: Design, after: Design) {
   claim every place: (Mode, Role) {
-    is_changed = after.pins.get(place) != before.pins.get(place)
+    is_changed = after.pins.get(place) != before.pins.get(place) and @has(place.1)
     @pins.get(place) == if is_changed { after.pins.get(place) } else { (old @pins).get(place) }
   }
 
+  claim identical(@surfaces, old @surfaces)
   claim @brand == if after.brand == before.brand { old @brand } else { after.brand }
   claim @warmth == if after.warmth == before.warmth { old @warmth } else { after.warmth }
   claim @target == if after.target == before.target { old @target } else { after.target }
@@ -136,7 +146,7 @@ pub fn Design.apply_changes(edit self, before: Design, after: Design) {
   if after.target != before.target { @target = after.target }
   @pins.retain((place, _) => after.pins.has(place) or not before.pins.has(place))
   for place, color in after.pins {
-    if before.pins.get(place) != color { @pins[place] = color }
+    if before.pins.get(place) != color and has_role(@surfaces, place.1) { @pins[place] = color }
   }
 }
 

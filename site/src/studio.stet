@@ -3,8 +3,10 @@ import json
 import page
 import storage
 import extra/undo
+import widgets/toasts
 import ./design { Design, Mode, Target }
 import ./families { Ramps }
+import ./merging
 import ./ramp { Warmth }
 import ./rgb { Rgb }
 import ./roles { Role }
@@ -65,13 +67,17 @@ pub fn catch_up() {
   claim every place: (Mode, Role) {
     shown = (old @current).pins.get(place)
     is_saved = (old @last_saved).pins.get(place) == (old @last_merged).pins.get(place) == shown
-    @current.pins.get(place) == if is_saved { @last_saved.pins.get(place) } else { shown }
+    if @current.has(place.1) {
+      @current.pins.get(place) == if is_saved { @last_saved.pins.get(place) } else { shown }
+    }
   }
 
   newest = design_in(saved_area) else @last_saved
-  var merged = copy newest
-  merged.apply_changes(@last_saved, @last_merged)
-  merged.apply_changes(@last_merged, @current)
+  merged = merging.merge(newest, @last_saved, @last_merged, @current)
+  if merging.notice(newest, @last_saved, @current, merged) is some(notice) {
+    toasts.show(notice, kind: :warning, duration: 0s)
+  }
+
   (@last_saved, @last_merged) = (newest, merged)
   if merged == @current { return }
 

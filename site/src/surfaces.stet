@@ -67,6 +67,10 @@ pub fn find(surfaces: [OwnSurface], id: SurfaceId) -> OwnSurface? {
   surfaces.first_where(surface => surface.id == id)
 }
 
+pub fn get(surfaces: [OwnSurface], id: SurfaceId) -> OwnSurface {
+  find(surfaces, id) else panic("there's no such surface")
+}
+
 // What a surface sits on, then what that sits on, and so on down to one of the `grounds`.
 pub fn beneath(surfaces: [OwnSurface], id: SurfaceId) -> List<Role> {
   var bases = List<Role>(), upper = id
@@ -89,13 +93,10 @@ pub fn with_surface(surfaces: [OwnSurface], surface: OwnSurface) -> List<OwnSurf
 }
 
 // What sat on the surface that goes now sits on what that sat on.
-pub fn without(surfaces: [OwnSurface], gone: OwnSurface) -> List<OwnSurface> {
-  surfaces.filter(surface => surface.id != gone.id).map(surface => {
-    if surface.base == :own_fill(gone.id) {
-      OwnSurface { ..surface, base: gone.base }
-    } else {
-      surface
-    }
+pub fn without(surfaces: [OwnSurface], id: SurfaceId) -> List<OwnSurface> {
+  gone = get(surfaces, id)
+  surfaces.filter(surface => surface.id != id).map(surface => {
+    if surface.base == :own_fill(id) { OwnSurface { ..surface, base: gone.base } } else { surface }
   })
 }
 
@@ -114,8 +115,7 @@ fn names_with(surfaces: [OwnSurface]) -> List<Text> {
 
 pub fn token(surfaces: [OwnSurface], role: Role) -> Text {
   id = role.owner() else return role.name.replace("_", "-")
-  surface = find(surfaces, id) else panic("there's no such surface")
-  surface.name + suffix(role)
+  get(surfaces, id).name + suffix(role)
 }
 
 table suffix(role: Role) -> Str {

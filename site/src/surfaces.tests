@@ -52,6 +52,6 @@ test "two surfaces can't share an id" {
 test "what sat on a surface that goes sits on what that sat on" {
   (low, middle, top) =
     (named(1, "a", :card), named(2, "b", :own_fill(1)), named(3, "c", :own_fill(2)))
-  expect without([top, middle, low], middle) == [named(3, "c", :own_fill(1)), low]
-  expect without([top, middle, low], low) == [top, named(2, "b", :card)]
+  expect without([top, middle, low], 2) == [named(3, "c", :own_fill(1)), low]
+  expect without([top, middle, low], 1) == [top, named(2, "b", :card)]
 }
