@@ -6,14 +6,19 @@ import ./studio
 import ./rgb { Rgb }
 
 pub var mode = Mode.light
-pub var role = Role.sidebar
+var chosen = Role.sidebar
+
+// A role goes with its surface, whether that's removed here, by Undo or in another tab.
+live is_gone = not studio.current.has(@chosen)
+pub live role = if @is_gone { Role.sidebar } else { @chosen }
 
 // This is false until someone picks a role, and again once they close the inspector on a phone.
-pub var is_active = false
+var is_open = false
+pub live is_active = @is_open and not @is_gone
 
 pub live theme = studio.theme_for(@mode)
 
-pub fn select(mode: Mode, role: Role) { (@mode, @role, @is_active) = (mode, role, true) }
+pub fn select(mode: Mode, role: Role) { (@mode, @chosen, @is_open) = (mode, role, true) }
 
 // Selects a role from a list, and takes the keyboard to the inspector.
 pub fn open(mode: Mode, role: Role) {
@@ -38,7 +43,7 @@ pub fn pin(color: Rgb?) {
   studio.end_step()
 }
 
-pub fn close() { @is_active = false }
+pub fn close() { @is_open = false }
 
 pub fn is_selected(mode: Mode, role: Role) -> Bool {
   @is_active and @mode == mode and @role == role

@@ -17,7 +17,7 @@ pub view ColorTable() {
   })
 
   live columns = [
-    data_table.column("name", "Name", width: 225),
+    data_table.column("name", "Name", width: 225, cell_class: "wrap"),
     data_table.column("group", "Group", filter: true, width: 110, cell_class: "wide-only"),
     data_table.column("light", "Light", has_data: false),
     data_table.column("dark", "Dark", has_data: false),

@@ -1,32 +1,42 @@
-import test_tabs { BrowserTab, css }
+import test_tabs { BrowserTab, css, open_tab }
 import ../design { Design, Mode }
+import ../links
 import ../rgb { Rgb }
-import ../roles { Role, standard_roles }
+import ../roles { Role }
 import ../theme { Theme }
 
 // A selector for the elements whose style has this color.
 pub fn styled(color: Rgb) -> Text { "[style*='rgb({color.red}, {color.green}, {color.blue})']" }
 
 // Whether the sample application draws a role, and in this color everywhere.
-pub fn is_drawn(tab: BrowserTab, mode: Mode, role: Role, color: Rgb) -> Bool {
-  parts = ".preview[data-mode={mode.name}] :is([data-ink={role.name}], [data-surface={role.name}])"
+pub fn is_drawn(
+  tab: BrowserTab,
+  mode: Mode,
+  role: Role,
+  color: Rgb,
+  design: Design = Design {},
+) -> Bool {
+  name = design.slug(role)
+  parts = ".preview[data-mode={mode.name}] :is([data-ink={name}], [data-surface={name}])"
   0 < tab.count(css(parts)) == tab.count(css("{parts}{styled(color)}"))
 }
 
 pub fn shows_design(tab: BrowserTab, design: Design) -> Bool {
-  Mode.all.all(mode => {
+  tab.count(css(".notice")) == 2 * design.surfaces.size and Mode.all.all(mode => {
     theme = Theme(design, mode)
-    standard_roles.all(role => is_drawn(tab, mode, role, theme.color(role)))
+    design.roles().all(role => is_drawn(tab, mode, role, theme.color(role), design: design))
   })
 }
 
-pub fn inspect(tab: BrowserTab, mode: Mode, role: Role) {
-  tab.type(css("#inspector select"), Design {}.title(role))
+pub fn open_design(design: Design) -> BrowserTab { open_tab("/#{links.write(design)}") }
+
+pub fn inspect(tab: BrowserTab, mode: Mode, role: Role, design: Design = Design {}) {
+  tab.type(css("#inspector select"), design.title(role))
   tab.click("In {mode.name}")
 }
 
-pub fn pin(tab: BrowserTab, mode: Mode, role: Role, color: Str) {
-  inspect(tab, mode, role)
+pub fn pin(tab: BrowserTab, mode: Mode, role: Role, color: Str, design: Design = Design {}) {
+  inspect(tab, mode, role, design: design)
   tab.type("Role color", color)
   tab.press("enter")
 }

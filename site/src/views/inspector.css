@@ -2,11 +2,13 @@ aside {
   position: sticky;
   top: var(--inspector-top, 16px);
   display: grid;
+  grid-template-columns: minmax(0, 1fr);
   grid-auto-rows: max-content;
   gap: 12px;
   max-height: calc(100dvh - var(--inspector-top, 16px) - 16px);
   padding: 14px;
   overflow-y: auto;
+  overflow-wrap: anywhere;
   border: 1px solid var(--border);
   border-radius: 14px;
   outline: none;
@@ -14,7 +16,7 @@ aside {
 }
 
 header, .editor { display: flex; justify-content: space-between; align-items: center; gap: 8px }
-select { flex: 1; font-size: 1.05rem; font-weight: 600 }
+select { flex: 1; min-width: 0; text-overflow: ellipsis; font-size: 1.05rem; font-weight: 600 }
 aside > .segmented { display: grid; grid-template-columns: 1fr 1fr; width: auto }
 p { margin: 0 }
 .close { display: none }

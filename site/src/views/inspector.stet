@@ -49,7 +49,7 @@ view RoleSelect() {
       if studio.current.role_for(value) is some(role) { selection.select(selection.mode, role) }
     }
   >
-    for group in Group.all {
+    for group in Group.all if @roles.any(role => role.group == group) {
       <optgroup label={group.title}>
         for role in @roles if role.group == group key role {
           <option value={studio.current.slug(role)}>{studio.current.title(role)}</option>

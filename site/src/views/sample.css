@@ -85,6 +85,13 @@ u { text-underline-offset: 0.15em }
 }
 
 .buttons { display: flex; flex-wrap: wrap; grid-column: 1 / -1; gap: 0.6em }
+.in-form { grid-column: 1 / -1; margin-top: 0.35em }
+.in-menu { width: 100%; margin-top: 0.5em }
+
+.stacked { grid-template: auto 1fr / minmax(0, 1fr) }
+.stacked .menu { flex-flow: row wrap; align-items: center; padding: 0.6em 0.7em }
+.stacked .logo { margin-block: 0; margin-right: auto }
+.stacked .item:nth-child(n + 5) { display: none }
 
 @container (width < 420px) {
   .sample { grid-template: auto 1fr / minmax(0, 1fr) }

@@ -1,7 +1,9 @@
 // The sample application: a bakery's order book that uses every role.
 import icons { Icon }
 import ../roles { Role }
+import ../surfaces { beneath }
 import ../theme { Theme }
+import ./notices { Notices }
 import ./paint { Bars, Edge, Surface, Words }
 
 table Stage | title: Str | fill: Role | ink: Role {
@@ -22,10 +24,16 @@ table ButtonState | fill: Role      | ink: Role {
 }
 
 pub view Sample(theme: Theme) {
-  <Surface theme={theme} fill={:page} class="sample">
+  // The sidebar goes along the top once its surfaces are nested too deeply to fit down the side.
+  live is_stacked = theme.design.surfaces.any(surface => {
+    beneath(theme.design.surfaces, surface.id) is [_, _, .., :sidebar]
+  })
+
+  <Surface theme={theme} fill={:page} class="sample" class.stacked={@is_stacked}>
     <Sidebar theme={theme}/>
     <div class="content">
       <Heading theme={theme}/>
+      <Notices theme={theme} base={:page}/>
       <Sales theme={theme}/>
       <Orders theme={theme}/>
       <OrderForm theme={theme}/>
@@ -47,6 +55,7 @@ view Sidebar(theme: Theme) {
     <MenuItem theme={theme}><Icon name={icons.truck}/>"Rounds"</MenuItem>
     <MenuItem theme={theme}><Icon name={icons.users}/>"People"</MenuItem>
     <MenuItem theme={theme}><Icon name={icons.settings}/>"Settings"</MenuItem>
+    <Notices theme={theme} base={:sidebar} class="in-menu"/>
   </Surface>
 }
 
@@ -133,6 +142,7 @@ view OrderForm(theme: Theme) {
       <Button theme={theme} over={:card} state={:hovered} label="Hovered"/>
       <Button theme={theme} over={:card} state={:pressed} label="Pressed"/>
     </div>
+    <Notices theme={theme} base={:card} class="in-form"/>
   </Card>
 }
 

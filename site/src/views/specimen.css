@@ -12,6 +12,7 @@
 .score {
   position: relative;
   display: inline-flex;
+  flex: none;
   align-items: center;
   gap: 3px;
   font-weight: 600;
