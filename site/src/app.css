@@ -6,7 +6,7 @@
 
 main { display: grid; grid-template-columns: minmax(0, 1fr) 312px; gap: 16px 20px }
 .top { grid-column: 1 / -1; padding-top: 10px }
-.beside { grid-area: 2 / 2 / span 2 }
+.beside { grid-area: 2 / 2 / span 3 }
 
 .previews {
   display: grid;

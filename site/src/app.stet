@@ -8,18 +8,23 @@ import ./views/choices { Choices }
 import ./views/color_field { ColorField }
 import ./views/inspector { Inspector }
 import ./views/masthead { Masthead }
+import ./views/name_field { NameField }
 import ./views/preview { Preview }
 import ./views/results { Results }
+import ./views/surface_editor { SurfaceEditor }
 
-// These are studio's only public functions that can change a pin. The controls for the brand, the
-// warmth and the target reach none of them, apart from the undo keys in a color field, and nor do
-// the previews or the tables.
+// These are studio's only public functions that can change a pin or a surface. The controls for the
+// brand, the warmth and the target reach none of them, apart from the undo keys in a color field,
+// and nor do the previews or the tables of results.
 claim never uses studio.set_pin except [Inspector]
+claim never uses studio.put_surface except [SurfaceEditor]
+claim never uses studio.remove_surface except [SurfaceEditor]
 claim never uses studio.replace_design except [Masthead, sharing.open_link]
 claim never uses studio.catch_up except [sharing.open_link, studio.save, studio.follow_other_tab]
-claim never uses studio.undo_step except [Masthead, ColorField, press_on_page]
-claim never uses studio.redo_step except [Masthead, ColorField, press_on_page]
+claim never uses studio.undo_step except [Masthead, ColorField, NameField, press_on_page]
+claim never uses studio.redo_step except [Masthead, ColorField, NameField, press_on_page]
 claim never uses ColorField except [Choices, Inspector]
+claim never uses NameField except [SurfaceEditor]
 
 // This is private so that the claims let off the page's own handler, and no view inside it.
 fn press_on_page(key: KeyEvent) { undo_keys.press(key) }
@@ -34,6 +39,7 @@ view Page() {
         <Preview theme={studio.dark}/>
       </div>
       <div class="beside"><Inspector/></div>
+      <SurfaceEditor/>
       <Results/>
     </main>
     <dialog.ConfirmDialog/>

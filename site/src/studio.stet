@@ -9,7 +9,8 @@ import ./families { Ramps }
 import ./merging
 import ./ramp { Warmth }
 import ./rgb { Rgb }
-import ./roles { Role }
+import ./roles { Role, SurfaceId }
+import ./surfaces { OwnSurface }
 import ./theme { Theme }
 
 const saved_key = "design"
@@ -120,6 +121,27 @@ pub fn set_pin(mode: Mode, role: Role, color: Rgb?) {
   claim identical(@current, Design { ..old @current, pins: @current.pins })
 
   @current.set_pin(mode, role, color)
+}
+
+// Adds or changes a surface as one step. It fails with the reason if that's refused.
+pub fn put_surface(surface: OwnSurface) {
+  claim identical(@current, Design { ..old @current, surfaces: @current.surfaces })
+  claim if fails { identical(@current, old @current) } else { @current.surfaces.has(surface) }
+
+  end_step()
+  @current.put_surface(surface)
+  end_step()
+}
+
+pub fn remove_surface(id: SurfaceId) {
+  claim every place: (Mode, Role) {
+    @current.pins.get(place)
+      == if place.1.owner() == id { none } else { (old @current).pins.get(place) }
+  }
+
+  end_step()
+  @current.remove_surface(id)
+  end_step()
 }
 
 // Makes the changes since the last call into one step, if they came to anything.

@@ -86,6 +86,13 @@ pub fn beneath(surfaces: [OwnSurface], id: SurfaceId) -> List<Role> {
   bases
 }
 
+// All that a surface could sit on. That leaves out itself, and those above it.
+pub fn bases_for(surfaces: [OwnSurface], id: SurfaceId) -> List<Role> {
+  others =
+    surfaces.filter(other => other.id != id and not beneath(surfaces, other.id).has(:own_fill(id)))
+  grounds + others.map(other => Role.own_fill(other.id))
+}
+
 // The list with this surface in place of the one that has its id, or else at the end.
 pub fn with_surface(surfaces: [OwnSurface], surface: OwnSurface) -> List<OwnSurface> {
   if find(surfaces, surface.id) is none { return surfaces + [surface] }

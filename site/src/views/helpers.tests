@@ -1,3 +1,4 @@
+import json
 import test_tabs { BrowserTab, css, open_tab }
 import ../design { Design, Mode }
 import ../links
@@ -39,4 +40,22 @@ pub fn pin(tab: BrowserTab, mode: Mode, role: Role, color: Str, design: Design =
   inspect(tab, mode, role, design: design)
   tab.type("Role color", color)
   tab.press("enter")
+}
+
+pub fn add_surface(
+  tab: BrowserTab,
+  name: Str,
+  base: Str = "Page",
+  tint: Str = "Gray",
+  fill: Str = "Soft",
+) {
+  for (field, text) in [("New surface", name), ("Sits on", base), ("Tint", tint), ("Fill", fill)] {
+    tab.type(field, text)
+  }
+
+  tab.click("Add surface")
+}
+
+pub fn saved_design(tab: BrowserTab) -> Design {
+  json.decode<Design>(tab.stored(:unsent, "design") else "\{}")
 }
