@@ -10,7 +10,7 @@ import ./theme { Theme }
 // and the theme as a whole.
 pub fn costliest_pin(theme: Theme, failing: Role) -> Role? {
   suspects = theme.design.roles().filter(role => cost_of(theme, role) > 0)
-  outcomes = suspects.map(role => (role, failures_of(with_pin(theme, role, none), failing)))
+  outcomes = suspects.map(role => (role, failures_of(theme.with_pin(role, none), failing)))
   (pin, left) = try outcomes.min_by(outcome => outcome.1)
   if left < failures_of(theme, failing) { pin } else { none }
 }
@@ -36,11 +36,5 @@ fn failures_of(theme: Theme, role: Role) -> Int {
 }
 
 fn failures_with(theme: Theme, role: Role, pin: Rgb?) -> Int {
-  failures(with_pin(theme, role, pin)).size
-}
-
-fn with_pin(theme: Theme, role: Role, pin: Rgb?) -> Theme {
-  var design = copy theme.design
-  design.set_pin(theme.mode, role, pin)
-  Theme(design, theme.mode)
+  failures(theme.with_pin(role, pin)).size
 }

@@ -6,14 +6,19 @@ import ./fitting { fit }
 import ./promises {
   are_untroubled, followed_pin, follows_leader, is_readable, is_untroubled, keeps_pins, keeps_rules,
 }
-import ./ramp { Level, Ramp, darkest, level_of }
+import ./ramp { Level, darkest, level_of }
 import ./recipes
 import ./rgb { Rgb }
 import ./roles { Role, sits_on }
 import ./surfaces
 import ./swatch { Swatch, Swatches, Wish, tone_of }
 
-pub type Theme { pub readonly design: Design, pub readonly mode: Mode, swatches: Swatches }
+pub type Theme {
+  pub readonly design: Design,
+  pub readonly mode: Mode,
+  ramps: Ramps,
+  swatches: Swatches,
+}
   claim every role in @design.roles() { @swatches.has(role) }
   claim every role, swatch in @swatches { keeps_rules(@design, @mode, role, swatch, @swatches) }
   claim every role, swatch in @swatches {
@@ -24,7 +29,20 @@ pub type Theme { pub readonly design: Design, pub readonly mode: Mode, swatches:
 pub fn Theme.new(design: Design, mode: Mode) -> Theme {
   claim identical(result.design, design) and result.mode == mode
 
-  ramps = Ramps(design.brand, design.warmth)
+  pins = design.roles().filter_map(role => design.pinned(mode, role))
+  work_out(design, mode, Ramps(design.brand, design.warmth, pins))
+}
+
+// The theme as it would be if a role had this pin, or none. It's quick, since it shares the ramps.
+pub fn Theme.with_pin(self, role: Role, pin: Rgb?) -> Theme {
+  var design = copy @design
+  design.set_pin(@mode, role, pin)
+  work_out(design, @mode, @ramps)
+}
+
+fn work_out(design: Design, mode: Mode, ramps: Ramps) -> Theme {
+  claim identical(result.design, design) and result.mode == mode
+
   var swatches: Swatches = Map()
   order = design.roles().sorted_by(role => height(design, role))
   for at, role in order {
@@ -39,7 +57,7 @@ pub fn Theme.new(design: Design, mode: Mode) -> Theme {
     swatches[role] = settle(design, mode, role, ramps, swatches)
   }
 
-  Theme { design, mode, swatches }
+  Theme { design, mode, ramps, swatches }
 }
 
 // A surface of the designer's own is settled after the standard roles, and after all that's beneath
@@ -64,7 +82,7 @@ fn settle(design: Design, mode: Mode, role: Role, ramps: Ramps, settled: Swatche
   }
 
   ground = if sits_on(role).first() is some(home) { settled[home].wish.tone } else { mode }
-  if design.pinned(mode, role) is some(pin) { return pinned_swatch(role, pin, ground) }
+  if design.pinned(mode, role) is some(pin) { return pinned_swatch(role, pin, ground, ramps) }
   if readable_leader(design, mode, role, settled) is some(leader) {
     return Swatch { ..leader, wish: Wish { ..leader.wish, tone: ground } }
   }
@@ -118,7 +136,7 @@ fn readable_leader(design: Design, mode: Mode, role: Role, settled: Swatches) ->
   pin
 }
 
-fn pinned_swatch(role: Role, color: Rgb, ground: Mode) -> Swatch {
+fn pinned_swatch(role: Role, color: Rgb, ground: Mode, ramps: Ramps) -> Swatch {
   claim result.color == color
 
   level = level_of(color)
@@ -126,7 +144,7 @@ fn pinned_swatch(role: Role, color: Rgb, ground: Mode) -> Swatch {
   Swatch {
     color,
     level,
-    wish: Wish { source: :pin(role), ramp: Frozen.of(Ramp.through(color)), level, tone },
+    wish: Wish { source: :pin(role), ramp: ramps.through(color), level, tone },
   }
 }
 

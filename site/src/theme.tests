@@ -1,5 +1,7 @@
 import random
+import ./designs { any_design }
 import ./families { Family }
+import ./ramp { Ramp }
 import ./rgb { white }
 import ./roles { standard_roles }
 
@@ -142,4 +144,18 @@ test "a pin is followed up to the very target that it meets, and then moves just
   design.target = 440
   expect Theme(design, :light).color(:selected_row_link)
     == Ramp.through(blue).shades[level_of(blue) + 1]
+}
+
+test "trying a pin gives the theme that setting it would" (
+  seed: u64,
+  mode: Mode,
+  at: u8,
+  pin: Rgb?,
+) {
+  var design = any_design(seed)
+  role = design.roles()[Int(at) % design.roles().size]
+  tried = Theme(design, mode).with_pin(role, pin)
+  design.set_pin(mode, role, pin)
+  theme = Theme(design, mode)
+  expect design.roles().all(other => tried.swatch(other) == theme.swatch(other))
 }
