@@ -12,7 +12,7 @@ from dataclasses import dataclass, field
 from pathlib import Path
 
 from support.chromium import launch
-from support.theme_maker import Design, colors_of, download, open_design, serve_site
+from support.theme_maker import Design, colors_of, download, open_design, own_names, serve_site, tower
 
 LOOK = (Path(__file__).parent / "support/look.js").read_text()
 MODES = ["light", "dark"]
@@ -148,6 +148,18 @@ def scenes(names):
     def all_pinned(target):
         return random_design(target, len(names))
 
+    def failing_with(surfaces):
+        pins = {(mode, name): any_color() for mode in MODES for name in own_names(surfaces)}
+        return Design(target=2100, pins=pins, surfaces=surfaces)
+
+    mixed = [
+        ("banner", "page", "brand", "soft"),
+        ("quote", "note", "gray", "soft"),
+        ("note", "card", "amber", "soft"),
+        ("tooltip", "card", "gray", "solid"),
+        ("seasonal-offer", "sidebar", "green", "solid"),
+    ]
+
     edges = ["button-edge", "field-edge", "focus-ring", "chart"]
     lost = {"light": "#eeeeee", "dark": "#222222"}
     lost_edges = Design(pins={(mode, name): lost[mode] for mode in MODES for name in edges})
@@ -168,6 +180,10 @@ def scenes(names):
         Scene("everything failing on a tablet", all_pinned(2100), 768),
         Scene("everything failing on a phone", all_pinned(2100), 360),
         Scene("everything failing on a laptop", all_pinned(2100)),
+        Scene("a surface on each kind of base", Design(surfaces=mixed)),
+        Scene("two failing surfaces in the sidebar", failing_with(tower("sidebar", 2))),
+        Scene("twelve failing surfaces in the sidebar", failing_with(tower("sidebar"))),
+        Scene("twelve failing surfaces on a phone", failing_with(tower("card")), 360),
     ]
 
 

@@ -13,19 +13,38 @@ from .chromium import wait_until
 
 @dataclass
 class Design:
-    """Colors are written as "#rrggbb", and a pin's key is like ("dark", "card-text")."""
+    """Colors are written as "#rrggbb", and a pin's key is like ("dark", "card-text").
+
+    A surface is like ("tooltip", "card", "gray", "solid"), and may sit on another by its name.
+    """
 
     brand: str = "#5b4bd6"
     warmth: int = 20
     target: int = 450
     pins: dict = field(default_factory=dict)
+    surfaces: list = field(default_factory=list)
 
     def link(self):
+        ids = {surface[0]: at for at, surface in enumerate(self.surfaces)}
+        own = [
+            f"own.{ids[name]}={name}.{ids.get(base, base)}.{tint}.{fill}&"
+            for name, base, tint, fill in self.surfaces
+        ]
         pins = [
             f"{mode}.{name.replace('-', '_')}={color[1:]}&"
             for (mode, name), color in self.pins.items()
         ]
-        return f"#{''.join(pins)}warmth={self.warmth}&target={self.target}&brand={self.brand[1:]}"
+        return f"#{''.join(own + pins)}warmth={self.warmth}&target={self.target}&brand={self.brand[1:]}"
+
+
+def tower(ground, height=12):
+    """Solid red surfaces with the longest and widest names, each on the one before."""
+    names = ["m" * 23 + letter for letter in "abcdefghijkl"[:height]]
+    return [(name, base, "red", "solid") for name, base in zip(names, [ground] + names)]
+
+
+def own_names(surfaces):
+    return [name + suffix for name, *_ in surfaces for suffix in ["", "-text", "-muted-text", "-link"]]
 
 
 class SiteHandler(http.server.SimpleHTTPRequestHandler):
