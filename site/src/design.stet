@@ -35,12 +35,6 @@ pub fn Design.has(self, role: Role) -> Bool { has_role(@surfaces, role) }
 // The name that a role is exported under, such as "pressed-button".
 pub fn Design.token(self, role: Role) -> Text { surfaces.token(@surfaces, role) }
 
-// If two roles shared a name, one would overwrite the other in a stylesheet.
-pub proof fn names_differ(design: Design, a: Role, b: Role) {
-  require design.roles().has(a) and design.roles().has(b) and a != b
-  claim design.token(a) != design.token(b)
-}
-
 // A role's name for people, such as "Pressed button".
 pub fn Design.title(self, role: Role) -> Text {
   words = @token(role).replace("-", " ")
@@ -123,8 +117,10 @@ pub fn Design.pinned_leader(self, mode: Mode, role: Role) -> Role? {
 
 // What a role sits on, if it's one of the designer's solid surfaces.
 pub fn Design.solid_base(self, role: Role) -> Role? {
+  claim result is none or role is :own_fill(_)
+
   :own_fill(id) = role else return none
-  surface = @surface(id)
+  surface = try surfaces.find(@surfaces, id)
   if surface.fill == :solid { surface.base } else { none }
 }
 

@@ -3,7 +3,7 @@ import ./contrast { Ratio }
 import ./design { Design, Mode }
 import ./rgb { Rgb, black, white }
 import ./roles { Role, sits_on }
-import ./theme { Theme }
+import ./theme { Theme, free_role_is_fitted, free_surface_has_room }
 
 pub data Pairing {
   mode: Mode,
@@ -45,14 +45,16 @@ pub fn measure(theme: Theme, role: Role, surface: Role) -> Pairing {
 }
 
 pub fn all(theme: Theme) -> List<Pairing> {
-  claim every role in theme.design.roles() {
+  claim every role: Role {
     every surface in sits_on(role) {
-      not role.is_checked() or result.has(measure(theme, role, surface))
+      not theme.design.has(role)
+        or not role.is_checked()
+        or result.has(measure(theme, role, surface))
     }
   }
 
   claim every pairing in result {
-    theme.design.roles().has(pairing.role)
+    theme.design.has(pairing.role)
       and pairing.role.is_checked()
       and sits_on(pairing.role).has(pairing.surface)
       and pairing == measure(theme, pairing.role, pairing.surface)
@@ -65,18 +67,20 @@ pub fn all(theme: Theme) -> List<Pairing> {
 
 pub fn failures(theme: Theme) -> List<Pairing> {
   // No unreadable text goes unreported.
-  claim every role in theme.design.roles() {
+  claim every role: Role {
     every surface in sits_on(role) {
-      role.kind != :text
+      not theme.design.has(role)
+        or role.kind != :text
         or contrast.ratio(theme.color(role), theme.color(surface)) >= theme.design.target
         or result.has(measure(theme, role, surface))
     }
   }
 
   // Nor does an edge or a shape that's below 3 to 1.
-  claim every role in theme.design.roles() {
+  claim every role: Role {
     every surface in sits_on(role) {
-      role.kind != :mark
+      not theme.design.has(role)
+        or role.kind != :mark
         or contrast.ratio(theme.color(role), theme.color(surface)) >= 300
         or result.has(measure(theme, role, surface))
     }
@@ -97,9 +101,12 @@ pub fn failures(theme: Theme) -> List<Pairing> {
 
 // Up to WCAG's AA, no pin can make a role fail if it's free to move and has just one surface.
 pub proof fn one_surface_never_fails(theme: Theme, role: Role, surface: Role) {
+  require theme.design.has(role)
   require role.is_checked() and not theme.is_pinned(role) and sits_on(role) == [surface]
   require theme.design.target <= 450
   claim measure(theme, role, surface).passes()
+
+  free_role_is_fitted(theme, role, surface)
 
   // White or black has at least 4.58 on any color.
   contrast.black_or_white_is_readable(theme.color(surface))
@@ -107,13 +114,18 @@ pub proof fn one_surface_never_fails(theme: Theme, role: Role, surface: Role) {
 
 // At any target, such a role can only fail if that very surface is pinned.
 pub proof fn one_free_surface_never_fails(theme: Theme, role: Role, surface: Role) {
+  require theme.design.has(role)
   require role.is_checked() and not theme.is_pinned(role) and sits_on(role) == [surface]
   require not theme.is_pinned(surface)
   claim measure(theme, role, surface).passes()
+
+  free_role_is_fitted(theme, role, surface)
+  free_surface_has_room(theme, role, surface)
 }
 
 // Text that's free to move meets the target whenever white or black would, whatever else is pinned.
 pub proof fn free_text_is_readable(theme: Theme, role: Role, surface: Role) {
+  require theme.design.has(role)
   require role.kind == :text and not theme.is_pinned(role) and sits_on(role).has(surface)
 
   spec target = theme.design.target

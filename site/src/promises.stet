@@ -27,6 +27,19 @@ pub spec fn keeps_rules(
     and every shade in swatch.wish.ramp.shades { not is_readable(design, role, shade, settled) }
 }
 
+// One of the designer's solid surfaces that isn't pinned has 3 to 1 on what it sits on.
+pub spec fn stands_off(
+  design: Design,
+  mode: Mode,
+  role: Role,
+  color: Rgb,
+  settled: Swatches,
+) -> Bool {
+  base = design.solid_base(role) else return true
+  design.pinned(mode, role) is not none
+    or (settled.has(base) and contrast.ratio(color, settled[base].color) >= 300)
+}
+
 // A role that isn't pinned has exactly the pin of its first pinned leader, if that's readable.
 pub spec fn follows_leader(
   design: Design,
@@ -78,5 +91,70 @@ pub spec fn are_untroubled(design: Design, mode: Mode, settled: Swatches) -> Boo
 pub spec fn is_readable(design: Design, role: Role, color: Rgb, settled: Swatches) -> Bool {
   every below in sits_on(role) {
     settled.has(below) and contrast.ratio(color, settled[below].color) >= design.needed_by(role)
+  }
+}
+
+// All of the above, for one role.
+pub spec fn is_settled(
+  design: Design,
+  mode: Mode,
+  role: Role,
+  swatch: Swatch,
+  settled: Swatches,
+) -> Bool {
+  opaque
+
+  (every below in sits_on(role) { settled.has(below) })
+    and keeps_rules(design, mode, role, swatch, settled)
+    and stands_off(design, mode, role, swatch.color, settled)
+    and follows_leader(design, mode, role, swatch.color, settled)
+    and (not design.has_no_pins(mode) or is_untroubled(design, mode, role, swatch, settled))
+}
+
+// Settling more roles can't unsettle one.
+pub proof fn stays_settled(
+  design: Design,
+  mode: Mode,
+  role: Role,
+  swatch: Swatch,
+  settled: Swatches,
+  more: Swatches,
+) {
+  require is_settled(design, mode, role, swatch, settled)
+  require every other, had in settled { more.has(other) and more[other].color == had.color }
+  claim is_settled(design, mode, role, swatch, more)
+
+  prove every below in sits_on(role) {
+    more.has(below) and more[below].color == settled[below].color
+  }
+
+  prove every color: Rgb {
+    is_readable(design, role, color, more) == is_readable(design, role, color, settled)
+  }
+
+  prove keeps_rules(design, mode, role, swatch, more)
+  prove stands_off(design, mode, role, swatch.color, more)
+  prove follows_leader(design, mode, role, swatch.color, more)
+}
+
+pub proof fn strongest_ink_is_readable(
+  design: Design,
+  mode: Mode,
+  role: Role,
+  ground: Mode,
+  settled: Swatches,
+) {
+  require role.is_checked() and are_untroubled(design, mode, settled)
+  require every below in sits_on(role) { settled.has(below) }
+  require sits_on(role).size > 0 and ground == settled[sits_on(role)[0]].wish.tone
+  claim is_readable(design, role, ground.strongest_ink, settled)
+
+  prove every below in sits_on(role) { below.kind == :surface }
+  prove sits_on(role).size == 1
+    or every below in sits_on(role) { below.group is not :buttons | :own }
+  prove every below in sits_on(role) { is_untroubled(design, mode, below, settled[below], settled) }
+  prove every below in sits_on(role) { settled[below].wish.tone == ground }
+  prove every below in sits_on(role) {
+    contrast.ratio(settled[below].color, ground.strongest_ink) >= design.target
   }
 }

@@ -78,6 +78,7 @@ pub fn wish_for(
   settled: Swatches,
 ) -> Wish {
   claim role is :button | :own_fill(_) or result.tone == ground
+  claim if design.solid_base(role) is some(base) { result.tone != tone_of(settled[base].color) }
 
   match recipe(role) {
     :shade(family, on_light, on_dark) =>

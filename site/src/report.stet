@@ -4,7 +4,7 @@ import ./contrast
 import ./design { Design, Mode }
 import ./pairings { Pairing }
 import ./roles { Role, sits_on }
-import ./theme { Theme }
+import ./theme { Theme, pin_is_kept }
 
 // A ratio that's written with two places, as in 4.50.
 pub type Figure = Decimal(2)
@@ -30,6 +30,11 @@ pub fn Report.new(design: Design) -> Report {
     result.light.colors[at].name == result.dark.colors[at].name == design.token(role)
   }
 
+  // If two roles shared a name, one would overwrite the other in a stylesheet.
+  claim every later, color in result.light.colors {
+    every earlier in 0..later { result.light.colors[earlier].name != color.name }
+  }
+
   // A pin is exported just as it was given.
   claim every at, role in design.roles() {
     (if design.pinned(:light, role) is some(pin) { result.light.colors[at].hex == pin.hex() })
@@ -42,12 +47,21 @@ pub fn Report.new(design: Design) -> Report {
   claim result.brand == design.brand.hex() and result.warmth == design.warmth
   claim result.target.units == design.target
 
+  (light, dark) = (Theme(design, :light), Theme(design, :dark))
+  prove every role in design.roles() {
+    (if design.pinned(:light, role) is some(pin) { light.color(role) == pin })
+      and (if design.pinned(:dark, role) is some(pin) { dark.color(role) == pin })
+  } by {
+    pin_is_kept(light, role)
+    pin_is_kept(dark, role)
+  }
+
   Report {
     brand: design.brand.hex(),
     warmth: design.warmth,
     target: Figure.units(design.target),
-    light: report_on(Theme(design, :light)),
-    dark: report_on(Theme(design, :dark)),
+    light: report_on(light),
+    dark: report_on(dark),
   }
 }
 
@@ -76,9 +90,9 @@ spec fn has_colors_of(colors: [NamedColor], theme: Theme) -> Bool {
 }
 
 spec fn has_every_pairing(rows: [CheckedPairing], theme: Theme) -> Bool {
-  every role in theme.design.roles() {
+  every role: Role {
     every surface in sits_on(role) {
-      if role.kind is :text | :mark {
+      if theme.design.has(role) and role.kind is :text | :mark {
         any row in rows { is_row_for(row, theme, role, surface) }
       }
     }
@@ -87,9 +101,11 @@ spec fn has_every_pairing(rows: [CheckedPairing], theme: Theme) -> Bool {
 
 spec fn has_only_pairings(rows: [CheckedPairing], theme: Theme) -> Bool {
   every row in rows {
-    any role in theme.design.roles() {
+    any role: Role {
       any surface in sits_on(role) {
-        role.kind is :text | :mark and is_row_for(row, theme, role, surface)
+        theme.design.has(role)
+          and role.kind is :text | :mark
+          and is_row_for(row, theme, role, surface)
       }
     }
   }

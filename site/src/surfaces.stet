@@ -32,6 +32,10 @@ pub fn Refusal.reason(self) -> Text {
 
 // Two surfaces with one id would have the same roles, so those are refused for their names.
 pub fn refusal_of(surfaces: [OwnSurface]) -> Refusal? {
+  claim if result is none {
+    surfaces.size <= 12 and are_all_different(names_with(surfaces))
+  }
+
   if surfaces.size > most_surfaces { return :too_many }
   if not surfaces.all(surface => is_good_name(surface.name)) { return :bad_name }
   if first_repeat(names_with(surfaces)) is some(name) { return :name_taken(name) }
@@ -47,10 +51,14 @@ fn is_good_name(name: Str) -> Bool {
     and not name.contains("--")
 }
 
-fn first_repeat(names: [Text]) -> Text? {
-  claim (result is none) == every later in 0..names.size {
+pub spec fn are_all_different(names: [Text]) -> Bool {
+  every later in 0..names.size {
     every earlier in 0..later { names[earlier] != names[later] }
   }
+}
+
+fn first_repeat(names: [Text]) -> Text? {
+  claim (result is none) == are_all_different(names)
 
   for at, name in names {
     if names[..at].has(name) { return name }
@@ -113,6 +121,8 @@ pub fn has_role(surfaces: [OwnSurface], role: Role) -> Bool {
 }
 
 pub fn roles_with(surfaces: [OwnSurface]) -> List<Role> {
+  claim every role: Role { result.has(role) == has_role(surfaces, role) }
+
   standard_roles + surfaces.flat_map(surface => own_roles(surface.id))
 }
 
@@ -121,6 +131,8 @@ fn names_with(surfaces: [OwnSurface]) -> List<Text> {
 }
 
 pub fn token(surfaces: [OwnSurface], role: Role) -> Text {
+  require has_role(surfaces, role)
+
   id = role.owner() else return role.name.replace("_", "-")
   get(surfaces, id).name + suffix(role)
 }

@@ -5,10 +5,11 @@ import ./families { Ramps }
 import ./fitting { fit }
 import ./promises {
   are_untroubled, followed_pin, follows_leader, is_readable, is_untroubled, keeps_pins, keeps_rules,
+  is_settled, stands_off, stays_settled, strongest_ink_is_readable,
 }
 import ./ramp { Level, darkest, level_of }
 import ./recipes
-import ./rgb { Rgb }
+import ./rgb { Rgb, black, white }
 import ./roles { Role, sits_on }
 import ./surfaces
 import ./swatch { Swatch, Swatches, Wish, tone_of }
@@ -19,10 +20,18 @@ pub type Theme {
   ramps: Ramps,
   swatches: Swatches,
 }
-  claim every role in @design.roles() { @swatches.has(role) }
+  claim every role: Role {
+    if @design.has(role) { @swatches.has(role) }
+  }
+  claim every role, _ in @swatches {
+    every below in sits_on(role) { @swatches.has(below) }
+  }
   claim every role, swatch in @swatches { keeps_rules(@design, @mode, role, swatch, @swatches) }
   claim every role, swatch in @swatches {
     follows_leader(@design, @mode, role, swatch.color, @swatches)
+  }
+  claim every role, swatch in @swatches {
+    stands_off(@design, @mode, role, swatch.color, @swatches)
   }
   claim if @design.has_no_pins(@mode) { are_untroubled(@design, @mode, @swatches) }
 
@@ -47,14 +56,14 @@ fn work_out(design: Design, mode: Mode, ramps: Ramps) -> Theme {
   order = design.roles().sorted_by(role => height(design, role))
   for at, role in order {
     invariant every done in order[..at] { swatches.has(done) }
-    invariant every done, swatch in swatches { keeps_rules(design, mode, done, swatch, swatches) }
-    invariant every done, swatch in swatches {
-      follows_leader(design, mode, done, swatch.color, swatches)
+    invariant every done, swatch in swatches { is_settled(design, mode, done, swatch, swatches) }
+
+    spec before = swatches
+    swatch = settle(design, mode, role, ramps, swatches)
+    swatches[role] = swatch
+    prove every done, had in swatches { is_settled(design, mode, done, had, swatches) } by {
+      stays_settled(design, mode, done, had, before, swatches)
     }
-
-    invariant if design.has_no_pins(mode) { are_untroubled(design, mode, swatches) }
-
-    swatches[role] = settle(design, mode, role, ramps, swatches)
   }
 
   Theme { design, mode, ramps, swatches }
@@ -72,15 +81,43 @@ pub fn Theme.color(self, role: Role) -> Rgb { @swatches[role].color }
 
 pub fn Theme.is_pinned(self, role: Role) -> Bool { @design.pinned(@mode, role) is not none }
 
+pub proof fn pin_is_kept(theme: Theme, role: Role) {
+  require theme.design.has(role)
+  claim if theme.design.pinned(theme.mode, role) is some(pin) { theme.color(role) == pin }
+}
+
+pub proof fn free_surface_has_room(theme: Theme, role: Role, surface: Role) {
+  require theme.design.has(role) and sits_on(role).has(surface) and not theme.is_pinned(surface)
+  claim contrast.ratio(white, theme.color(surface)) >= theme.design.target
+    or contrast.ratio(black, theme.color(surface)) >= theme.design.target
+
+  prove surface.kind == :surface
+  prove keeps_rules(theme.design, theme.mode, surface, theme.swatches[surface], theme.swatches)
+}
+
+pub proof fn free_role_is_fitted(theme: Theme, role: Role, surface: Role) {
+  require theme.design.has(role) and role.is_checked() and not theme.is_pinned(role)
+  require sits_on(role) == [surface]
+
+  spec needed = theme.design.needed_by(role)
+  spec background = theme.color(surface)
+  claim contrast.ratio(theme.color(role), background) >= needed
+    or (contrast.ratio(white, background) < needed and contrast.ratio(black, background) < needed)
+
+  prove keeps_rules(theme.design, theme.mode, role, theme.swatches[role], theme.swatches)
+  prove every color: Rgb {
+    is_readable(theme.design, role, color, theme.swatches)
+      == (contrast.ratio(color, background) >= needed)
+  }
+}
+
 fn settle(design: Design, mode: Mode, role: Role, ramps: Ramps, settled: Swatches) -> Swatch {
   require not settled.has(role) and every below in sits_on(role) { settled.has(below) }
-  proved require keeps_pins(design, mode, settled)
-  claim keeps_rules(design, mode, role, result, settled)
-  claim follows_leader(design, mode, role, result.color, settled)
-  claim if design.has_no_pins(mode) and are_untroubled(design, mode, settled) {
-    is_untroubled(design, mode, role, result, settled)
-  }
+  proved require every done, swatch in settled { is_settled(design, mode, done, swatch, settled) }
+  claim is_settled(design, mode, role, result, settled)
 
+  prove keeps_pins(design, mode, settled)
+  prove if design.has_no_pins(mode) { are_untroubled(design, mode, settled) }
   ground = if sits_on(role).first() is some(home) { settled[home].wish.tone } else { mode }
   if design.pinned(mode, role) is some(pin) { return pinned_swatch(role, pin, ground, ramps) }
   if readable_leader(design, mode, role, settled) is some(leader) {
@@ -88,22 +125,33 @@ fn settle(design: Design, mode: Mode, role: Role, ramps: Ramps, settled: Swatche
   }
 
   wish = recipes.wish_for(design, mode, role, ground, ramps, settled)
-  level = if design.solid_base(role) is some(base) {
-    fit_solid(wish, settled[base].color, design.target)
-  } else {
-    fit(wish.ramp, wish.level, neighbors(role, wish.tone, settled), design.needed_by(role))
+  if design.solid_base(role) is some(base) {
+    level = fit_solid(wish, settled[base].color, design.target)
+    return Swatch { color: wish.ramp.shades[level], level, wish }
   }
 
+  level = fit(wish.ramp, wish.level, neighbors(role, wish.tone, settled), design.needed_by(role))
+  swatch = Swatch { color: wish.ramp.shades[level], level, wish }
   prove if role.is_checked() and are_untroubled(design, mode, settled) {
     is_readable(design, role, ground.strongest_ink, settled)
+  } by {
+    strongest_ink_is_readable(design, mode, role, ground, settled)
   }
 
-  Swatch { color: wish.ramp.shades[level], level, wish }
+  prove keeps_rules(design, mode, role, swatch, settled)
+  prove follows_leader(design, mode, role, swatch.color, settled)
+  prove if design.has_no_pins(mode) { is_untroubled(design, mode, role, swatch, settled) }
+
+  swatch
 }
 
 // Moves a solid fill toward black or white, until it leaves room for its text and stands out from
 // its base.
 fn fit_solid(wish: Wish, base: Rgb, target: Target) -> Level {
+  claim contrast.ratio(wish.ramp.shades[result], wish.tone.strongest_ink) >= target
+  claim if wish.tone != tone_of(base) { contrast.ratio(wish.ramp.shades[result], base) >= 300 }
+
+  proof contrast.black_or_white_is_readable(base)
   (end, step) = if wish.tone == :dark { (darkest, 1) } else { (0, -1) }
   var level = wish.level
   while level != end {

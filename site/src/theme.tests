@@ -2,7 +2,6 @@ import random
 import ./designs { any_design }
 import ./families { Family }
 import ./ramp { Ramp }
-import ./rgb { white }
 import ./roles { standard_roles }
 
 fn pinning(mode: Mode, role: Role, code: u32) -> Theme {
