@@ -60,9 +60,12 @@ pub fn all(theme: Theme) -> List<Pairing> {
       and pairing == measure(theme, pairing.role, pairing.surface)
   }
 
-  theme.design.roles()
-    .filter(role => role.is_checked())
-    .flat_map(role => sits_on(role).map(surface => measure(theme, role, surface)))
+  checked = theme.design.roles().filter(role => role.is_checked())
+  prove every role: Role {
+    checked.has(role) == (theme.design.has(role) and role.is_checked())
+  }
+
+  checked.flat_map(role => sits_on(role).map(surface => measure(theme, role, surface)))
 }
 
 pub fn failures(theme: Theme) -> List<Pairing> {

@@ -124,17 +124,9 @@ pub proof fn stays_settled(
   require every other, had in settled { more.has(other) and more[other].color == had.color }
   claim is_settled(design, mode, role, swatch, more)
 
-  prove every below in sits_on(role) {
-    more.has(below) and more[below].color == settled[below].color
-  }
-
   prove every color: Rgb {
     is_readable(design, role, color, more) == is_readable(design, role, color, settled)
   }
-
-  prove keeps_rules(design, mode, role, swatch, more)
-  prove stands_off(design, mode, role, swatch.color, more)
-  prove follows_leader(design, mode, role, swatch.color, more)
 }
 
 pub proof fn strongest_ink_is_readable(
@@ -149,12 +141,8 @@ pub proof fn strongest_ink_is_readable(
   require sits_on(role).size > 0 and ground == settled[sits_on(role)[0]].wish.tone
   claim is_readable(design, role, ground.strongest_ink, settled)
 
+  // A role has one surface, or else several that all have the theme's tone.
   prove every below in sits_on(role) { below.kind == :surface }
   prove sits_on(role).size == 1
     or every below in sits_on(role) { below.group is not :buttons | :own }
-  prove every below in sits_on(role) { is_untroubled(design, mode, below, settled[below], settled) }
-  prove every below in sits_on(role) { settled[below].wish.tone == ground }
-  prove every below in sits_on(role) {
-    contrast.ratio(settled[below].color, ground.strongest_ink) >= design.target
-  }
 }

@@ -2,7 +2,7 @@
 import ./contrast
 import ./design { Design, Mode, Target, mark_contrast }
 import ./families { Ramps }
-import ./fitting { fit }
+import ./fitting { fit, stands_out }
 import ./promises {
   are_untroubled, followed_pin, follows_leader, is_readable, is_untroubled, keeps_pins, keeps_rules,
   is_settled, stands_off, stays_settled, strongest_ink_is_readable,
@@ -105,10 +105,6 @@ pub proof fn free_role_is_fitted(theme: Theme, role: Role, surface: Role) {
     or (contrast.ratio(white, background) < needed and contrast.ratio(black, background) < needed)
 
   prove keeps_rules(theme.design, theme.mode, role, theme.swatches[role], theme.swatches)
-  prove every color: Rgb {
-    is_readable(theme.design, role, color, theme.swatches)
-      == (contrast.ratio(color, background) >= needed)
-  }
 }
 
 fn settle(design: Design, mode: Mode, role: Role, ramps: Ramps, settled: Swatches) -> Swatch {
@@ -130,7 +126,14 @@ fn settle(design: Design, mode: Mode, role: Role, ramps: Ramps, settled: Swatche
     return Swatch { color: wish.ramp.shades[level], level, wish }
   }
 
-  level = fit(wish.ramp, wish.level, neighbors(role, wish.tone, settled), design.needed_by(role))
+  others = neighbors(role, wish.tone, settled)
+  prove if role.is_checked() {
+    every color: Rgb {
+      stands_out(color, others, design.needed_by(role)) == is_readable(design, role, color, settled)
+    }
+  }
+
+  level = fit(wish.ramp, wish.level, others, design.needed_by(role))
   swatch = Swatch { color: wish.ramp.shades[level], level, wish }
   prove if role.is_checked() and are_untroubled(design, mode, settled) {
     is_readable(design, role, ground.strongest_ink, settled)
