@@ -109,11 +109,13 @@ of the brand.
   one. A release from before then doesn't see later changes.
 - A release with 33 roles takes a link or a saved design for damaged if it pins one of the other
   seven.
+- A release from before your own surfaces takes a link that has one for damaged. It can't keep them
+  in a saved design either, so reload any tab that still runs it before you add one.
 
 ## What's proved
 
-These hold for every brand color, warmth, target and set of pins, in calls that return. No proof
-rules out a panic, and none says what the browser draws.
+These hold for every brand color, warmth, target, list of your own surfaces and set of pins, in
+calls that return. No proof rules out a panic, and none says what the browser draws.
 
 **Readable, or reported**
 
@@ -124,6 +126,8 @@ rules out a panic, and none says what the browser draws.
 - An edge or a shape that isn't pinned has 3 to 1 on all of its surfaces, unless no shade of its
   ramp would, not even white or black. (promises.stet)
 - On a surface that isn't pinned, white or black meets the target. (promises.stet)
+- A solid surface of your own that isn't pinned has 3 to 1 on what it sits on. Its tint, and the size
+  of a soft one's step, are only tested. (promises.stet)
 - Every listed pairing is measured. The failures are just the text that's below the target, and the
   edges and shapes below 3 to 1. That the list matches what the preview draws is only tested.
   (pairings.stet)
@@ -140,23 +144,29 @@ with WCAG's formula is only tested, to within a millionth.
 - A role that follows a pin, and isn't pinned itself, has exactly that pin's color if it meets the
   target on the role's surface. Whose pins each role follows, and the shade that it takes otherwise,
   are only tested. (promises.stet)
+- Adding or changing a surface keeps every pin and every other surface, and a refusal changes
+  nothing. Removing one drops its own pins and no others. Which changes are refused, where the
+  surfaces on a removed one go, and that no other color moves are only tested. (design.stet,
+  studio.stet)
 - Setting the page's brand, warmth or target changes that choice alone, and keeps every pin. Both
   themes are always worked out from the design as it now is. (studio.stet)
-- Only the inspector can reach `set_pin`. Only the masthead and a link can reach `replace_design`.
-  Only the masthead, the page's own key handler and the color fields of the choices and the
-  inspector can reach undo and redo. So no handler of a preview or a table can call any of them.
+- Only the inspector can reach `set_pin`, and only the editor of surfaces `put_surface` and
+  `remove_surface`. Only the masthead and a link can reach `replace_design`. Only the masthead, the
+  page's own key handler, the color fields of the choices and the inspector, and the editor's name
+  fields can reach undo and redo. So no handler of a preview or of the results can call any of them.
   What Undo restores and what each control passes are only tested. A function that's added to
   studio.stet needs a claim of its own. (app.stet)
 - When a tab catches up with the saved design, it keeps its unsaved changes to pins, and takes every
-  other pin from the design that it read. Reading that design, saving the result and asking about a
-  link are only tested. (design.stet, studio.stet)
+  other pin from the design that it read, for each role that's still there. Which surfaces are still
+  there, what the page says was dropped, reading that design, saving the result and asking about a
+  link are only tested. (merging.stet, studio.stet)
 
 The claims in studio.stet and app.stet rely on Stet's experimental model of a page.
 
 **Exports**
 
-- The report has the same names for both themes, one for each role, and no two are alike.
-  (report.stet, roles.stet)
+- The report has the same names for both themes, one for each role, and no two are alike. That
+  rests on a design's names being checked whenever its surfaces change. (report.stet, surfaces.stet)
 - It gives each role the color that it has in that theme, and says whether it's pinned. It has a row
   for every checked pairing and for no other, with the right ratio, minimum and verdict. Writing a
   color in hex is only tested. (report.stet)
@@ -166,10 +176,15 @@ The claims in studio.stet and app.stet rely on Stet's experimental model of a pa
 
 - In Chromium's own pixels, each text, icon and checked edge or shape has its exported color, on
   its surface's. It has a legible flag if WCAG's formula fails it, and none otherwise. That's tried
-  in ten scenes, from 360 to 1680 pixels wide, among them a dark device, forced colors and a part
-  under the pointer. (test/pixels.py)
+  in 14 scenes, from 360 to 1680 pixels wide, among them a dark device, forced colors, a part
+  under the pointer and twelve nested surfaces. (test/pixels.py)
 - The preview draws just the listed pairings, and has no text that isn't measured.
 - Pinning a table header, a selected row or a pill changes only the text that's on it.
+- Adding, changing or removing a surface changes no color but its own and those above it.
+- With no surface added, the default design's exports are byte for byte what they were before.
+- A change to a surface that's merged with another tab's agrees with making it on that tab's design.
+- With twelve surfaces and every role pinned, each of the clicks that were tried costs the page under
+  a second. (test/speed.py)
 - The exported CSS puts the right theme's names and colors in force, on a light or a dark device,
   with each `data-theme` or none. (test/stylesheet.py)
 - The colors and pairings in the CSS and the Markdown read back as the report's, and the JSON's
@@ -189,12 +204,17 @@ The claims in studio.stet and app.stet rely on Stet's experimental model of a pa
 A typed color, a link and the saved design are checked as they're read. A bad color or link changes
 nothing, and if the saved design can't be read, the page opens with the default.
 
+The rules for your own surfaces are checked whenever a list of them is read or changed, and so is
+the rule that every pin belongs to a role that the design has.
+
 ## The code
 
 In site/src, roles.stet says what sits on what and follows what, recipes.stet says where each role
-would like to be, and theme.stet settles them in order. The page's state is in studio.stet,
-selection.stet and sharing.stet, and views/ draws it. To add a role, give it a row in each table of
-roles.stet and in recipes.stet, and draw it in views/sample.stet.
+would like to be, and theme.stet settles them in order. surfaces.stet has the rules for a designer's
+own surfaces, and merging.stet those for two tabs. The page's state is in studio.stet, selection.stet
+and sharing.stet, and views/ draws it. To add a standard role, put it in `standard_roles`, give it a
+row in each table of roles.stet and in recipes.stet, and draw it in views/sample.stet. A saved design
+whose own surface has taken that name would then be damaged, so it needs an upgrade.
 
 The page uses Stet's look, data_table, code_view, undo, icons, tabs, dialog, toasts, tooltips,
 shortcuts and list_keys. It leaves out these parts:
@@ -202,5 +222,7 @@ shortcuts and list_keys. It leaves out these parts:
 - `palette` and extra/themed have fixed roles and minimums, and no pins, so they can't make the
   previews.
 - A dialog's `Sheet` is modal, and the previews have to stay clickable behind a phone's inspector.
-- A combobox or a menu would add little to a plain select of 40 roles in groups.
+- A combobox or a menu would add little to a plain select of roles in groups.
+- extra/tree_view would show which surface is on which, but the previews do that, and its rows have no
+  room for four settings.
 - extra/panes would let the previews differ in width, and they're meant to be compared.
