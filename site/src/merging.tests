@@ -55,6 +55,22 @@ test "a name that's taken, a loop and a thirteenth surface are dropped, and noth
     == (tower(), "the new surface “footer”.")
 }
 
+test "the later save wins a setting that both changed, and says so, but two settings both stand" {
+  (saved, red) = (having([banner]), having([OwnSurface { ..banner, tint: :red }]))
+  green = having([OwnSurface { ..banner, tint: :green }])
+  expect outcome(saved, red, green) == (green, "a change to “banner”.")
+  expect outcome(saved, red, red) == (red, "")
+  expect outcome(saved, red, having([renamed(banner, "promo")]))
+    == (having([OwnSurface { ..banner, name: "promo", tint: :red }]), "")
+}
+
+test "removing a surface doesn't undo the other tab's move of what sat on it" {
+  saved = having([banner, on(tooltip, :own_fill(1))])
+  (removed, moved) = (having([on(tooltip, :page)]), having([banner, on(tooltip, :sidebar)]))
+  (theirs, mine) = each((removed, moved), (moved, removed))
+  expect outcome(saved, theirs, mine) == (having([on(tooltip, :sidebar)]), "")
+}
+
 test "two unsaved surfaces can swap names" {
   swapped = [renamed(banner, "tooltip"), renamed(tooltip, "banner")]
   expect outcome(having([banner, tooltip]), having([banner, tooltip, footer]), having(swapped))

@@ -144,3 +144,24 @@ test "on a phone, the longest names fit their fields" {
   expect not tab.overflows_horizontally(css("html, .own, .own input"))
   expect tab.bounding_boxes(css("td.base select")).all(select => select.width > 290.0)
 }
+
+test "a surface that goes while its name has the focus stays gone" {
+  set_time_limit(120s)
+  tab = open_tab("/")
+  tab.resize(1280, 900)
+  add_surface(tab, "banner")
+  if each("undone", "removed elsewhere") == "undone" {
+    tab.press_in("Name of banner", "ctrl+z")
+  } else {
+    tab.type("Name of banner", "promo")
+    tab.store(:unsent, "design", "\{}")
+  }
+
+  tab.focus("New surface")
+  expect saved_design(tab) == Design {} and tab.is_visible("0 of 12")
+}
+
+test "a design with surfaces survives being used at random" {
+  set_time_limit(120s)
+  open_design(having([banner, tooltip], [(:own_text(1), 0xeeeeee)])).run_random_steps(60)
+}
