@@ -109,8 +109,8 @@ of the brand.
   one. A release from before then doesn't see later changes.
 - A release with 33 roles takes a link or a saved design for damaged if it pins one of the other
   seven.
-- A release from before your own surfaces takes a link that has one for damaged. It can't keep them
-  in a saved design either, so reload any tab that still runs it before you add one.
+- A release from before your own surfaces takes a link that has one for damaged. After a rollback
+  to it, a saved design opens without its surfaces, or counts as damaged if one has a pin.
 
 ## What's proved
 
