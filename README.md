@@ -223,6 +223,6 @@ shortcuts and list_keys. It leaves out these parts:
   previews.
 - A dialog's `Sheet` is modal, and the previews have to stay clickable behind a phone's inspector.
 - A combobox or a menu would add little to a plain select of roles in groups.
-- extra/tree_view would show which surface is on which, but the previews do that, and its rows have no
-  room for four settings.
+- extra/tree_view would show which surface is on which, but the previews do that, and its rows have
+  no room for four settings.
 - extra/panes would let the previews differ in width, and they're meant to be compared.
