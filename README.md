@@ -9,7 +9,8 @@ gives 40 roles a color in a light and a dark theme, and dresses a sample applica
   more roles.
 - **A pairing that fails** is flagged where it appears. The inspector leads to the pin that's in the
   way, and offers the nearest shade that does as well as no pin.
-- **Export** the named colors, with every checked pairing, as CSS, JSON or Markdown.
+- **Export** the named colors, with every checked pairing, as CSS, JSON or Markdown. The CSS and
+  the Markdown can have their colors in hex or HSL.
 - The design is kept in your browser, **Copy link** shares it, and Ctrl+Z or ⌘Z undoes a change.
 
 It's written in Stet, and has no server. Stet's pages are experimental, and this one has been tried
@@ -80,6 +81,22 @@ of the brand.
   that surface with it. A change that can't be made there is dropped: one to a surface that's gone,
   or one that would take a name, make a loop or add a thirteenth. Whenever either tab's change to a
   surface or its pins is lost, the tab that saves later names that surface on the page.
+
+### Hex or HSL
+
+The export dialog starts at Hex. With HSL, the CSS and the Markdown write each role's color as in
+`hsl(210 50% 40%)`. The line that names the brand color, the JSON and the rest of the page stay in
+hex. The choice lasts until a reload, and is no part of the design: it isn't saved, shared or undone,
+and Start over leaves it.
+
+- **The HSL is the same eight-bit color as the hex.** Otherwise a pin would move, and a pairing that
+  passed could fail. So the numbers are whole wherever whole numbers give that color, and otherwise
+  as few as possible have one decimal place. Most colors need one or two such numbers.
+- Of spellings that are equally short, one with a whole hue comes first, and then the nearest to the
+  color's exact HSL.
+- The hue is from 0 up to but not including 360. A gray, white or black has a hue and saturation of 0.
+- Numbers that put a channel halfway between two values aren't used, since a browser may round it
+  either way. Grays and very round numbers, as in `hsl(30 100% 50%)`, are let through, and round up.
 
 ### Where the spec leaves things open
 
