@@ -1,7 +1,9 @@
 // Writes a report as a file.
 import json
 import ./design { Mode }
+import ./hsl { Hsl }
 import ./report { CheckedPairing, NamedColor, Report }
+import ./rgb { Rgb }
 
 pub table Format | title: Str | file_name: Str {
   css            | "CSS"      | "theme.css"
@@ -9,33 +11,39 @@ pub table Format | title: Str | file_name: Str {
   markdown       | "Markdown" | "theme.md"
 }
 
-pub fn write(report: Report, format: Format) -> Text {
+// How the CSS and the Markdown write a role's color. The JSON is always in hex.
+pub table Notation | title: Str {
+  hex              | "Hex"
+  hsl              | "HSL"
+}
+
+pub fn write(report: Report, format: Format, notation: Notation = :hex) -> Text {
   claim if format == :json { json.means(result, report) }
 
   match format {
-    :css => stylesheet(report)
+    :css => stylesheet(report, notation)
     :json => json.pretty(json.encode(report)) + "\n"
-    :markdown => document(report)
+    :markdown => document(report, notation)
   }
 }
 
-fn stylesheet(report: Report) -> Text {
+fn stylesheet(report: Report, notation: Notation) -> Text {
   var text = "/* {summary(report)}\n"
   text += `   The theme follows the device, unless <html> has data-theme="light" or "dark". */`
     + "\n\n"
-  text += rule(":root", report, :light) + "\n"
-  text += rule(`:root[data-theme="dark"]`, report, :dark) + "\n"
+  text += rule(":root", report, :light, notation) + "\n"
+  text += rule(`:root[data-theme="dark"]`, report, :dark, notation) + "\n"
   text += "@media (prefers-color-scheme: dark) \{\n"
-  text += rule(`:root:not([data-theme="light"])`, report, :dark, indent: "  ") + "}\n"
+  text += rule(`:root:not([data-theme="light"])`, report, :dark, notation, indent: "  ") + "}\n"
   for mode in Mode.all { text += pairings_comment(report, mode) }
   text
 }
 
-fn rule(selector: Str, report: Report, mode: Mode, indent: Str = "") -> Text {
+fn rule(selector: Str, report: Report, mode: Mode, notation: Notation, indent: Str = "") -> Text {
   var text = "{indent}{selector} \{\n{indent}  color-scheme: {mode.name};\n"
   for color in report.theme(mode).colors {
     note = if color.pinned { " /* pinned */" } else { "" }
-    text += "{indent}  --{color.name}: {color.hex};{note}\n"
+    text += "{indent}  --{color.name}: {color_text(color, notation)};{note}\n"
   }
 
   text + "{indent}}\n"
@@ -54,10 +62,11 @@ fn pairings_comment(report: Report, mode: Mode) -> Text {
   text + "*/\n"
 }
 
-fn document(report: Report) -> Text {
+fn document(report: Report, notation: Notation) -> Text {
   var text = "# Theme\n\n{summary(report)}\n\n## Colors\n\n| Name | Light | Dark |\n|-|-|-|\n"
   for at, light in report.light.colors {
-    text += "| {light.name} | {color_cell(light)} | {color_cell(report.dark.colors[at])} |\n"
+    dark = report.dark.colors[at]
+    text += "| {light.name} | {color_cell(light, notation)} | {color_cell(dark, notation)} |\n"
   }
 
   for mode in Mode.all { text += pairings_table(report, mode) }
@@ -74,8 +83,16 @@ fn pairings_table(report: Report, mode: Mode) -> Text {
   text
 }
 
-fn color_cell(color: NamedColor) -> Text {
-  if color.pinned { "`{color.hex}` (pinned)" } else { "`{color.hex}`" }
+fn color_cell(color: NamedColor, notation: Notation) -> Text {
+  code = "`{color_text(color, notation)}`"
+  if color.pinned { "{code} (pinned)" } else { code }
+}
+
+fn color_text(color: NamedColor, notation: Notation) -> Text {
+  match notation {
+    :hex => color.hex
+    :hsl => Hsl(Rgb.parse(color.hex) else panic("a report's colors are in hex")).text()
+  }
 }
 
 fn summary(report: Report) -> Text {

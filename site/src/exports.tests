@@ -5,6 +5,7 @@ import ./designs { any_design, banner, having, tooltip, tower }
 import ./plain_contrast
 import ./report { Figure }
 import ./rgb { Rgb, white }
+import ./roles { Role }
 
 fn lines_of(format: Format) -> List<Text> {
   var design = Design { target: 700 }
@@ -172,4 +173,61 @@ test "twelve surfaces make 88 names and 65 pairings, whose figures line up in th
   expect report.light.colors.size == 88 and report.dark.colors.size == 88
   rows = write(report, :css).lines().filter(line => line.ends_with("passes"))
   expect rows.size == 130 and rows.all(row => row.size == rows[0].size)
+}
+
+fn hsl_lines(design: Design, format: Format) -> List<Text> {
+  write(Report(design), format, notation: :hsl).lines().map(line => "{line.trim()}")
+}
+
+test "in HSL, each of the stylesheet's blocks has its theme's pins, and the brand stays in hex" {
+  var design = having([], [(:sidebar, 0x003366)])
+  design.set_pin(:dark, :link, Rgb(0x99ccff))
+  lines = hsl_lines(design, :css)
+  (sidebar, link) =
+    ("--sidebar: hsl(210 100% 20%); /* pinned */", "--link: hsl(210 100% 80%); /* pinned */")
+  expect lines.filter(line => line.starts_with(":root") or line.ends_with("/* pinned */")) == [
+    ":root \{", sidebar,
+    `:root[data-theme="dark"] {`, link,
+    `:root:not([data-theme="light"]) {`, link,
+  ]
+  expect lines[0].contains("#5b4bd6") and lines.count(line => line.has('#')) == 1
+}
+
+test "grays and round colors are written in whole numbers" {
+  pins: List<(Role, u32, Text)> = [
+    (:page, 0xffffff, "--page: hsl(0 0% 100%)"),
+    (:text, 0x000000, "--text: hsl(0 0% 0%)"),
+    (:muted_text, 0x333333, "--muted-text: hsl(0 0% 20%)"),
+    (:border, 0xcccccc, "--border: hsl(0 0% 80%)"),
+    (:chart, 0xff0000, "--chart: hsl(0 100% 50%)"),
+    (:danger_text, 0xcc0033, "--danger-text: hsl(345 100% 40%)"),
+    (:warning, 0xffcc00, "--warning: hsl(48 100% 50%)"),
+    (:success_text, 0x006633, "--success-text: hsl(150 100% 20%)"),
+    (:button, 0x663399, "--button: hsl(270 50% 40%)"),
+  ]
+
+  lines = hsl_lines(having([], pins.map(((role, code, _)) => (role, code))), :css)
+  for (_, _, declaration) in pins { expect lines.has("{declaration}; /* pinned */") }
+}
+
+// The text with each hsl() in it turned back into hex.
+fn back_to_hex(text: Str) -> Text {
+  pieces = text.split_text("hsl(").list()
+  var restored = "{pieces[0]}"
+  for piece in pieces[1..] {
+    (numbers, rest) = piece.cut(')')
+    restored += (Rgb.parse("hsl({numbers})") else panic("not a color")).hex() + (rest else "")
+  }
+
+  restored
+}
+
+test "HSL changes how each role's color is written, and nothing else" (drawn: Design, seed: u64) {
+  design = each(drawn, any_design(seed))
+  report = Report(design)
+  for (format, times) in [(Format.css, 3), (Format.markdown, 2), (Format.json, 0)] {
+    text = write(report, format, notation: :hsl)
+    expect text.split_text("hsl(").list().size - 1 == times * design.roles().size
+    expect back_to_hex(text) == write(report, format, notation: :hex)
+  }
 }
