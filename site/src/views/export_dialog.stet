@@ -3,15 +3,16 @@ import browser
 import icons { Icon }
 import extra/code_view
 import widgets/dialog
-import ../exports { Format }
+import ../exports { Format, Notation }
 import ../pairings
 import ../report { Report }
 import ../studio
 
 var format = Format.css
+var notation = Notation.hex
 
 pub view ExportDialog(on.close) {
-  live text = exports.write(Report(studio.current), @format)
+  live text = exports.write(Report(studio.current), @format, notation: @notation)
   live failing = pairings.failures(studio.light).size + pairings.failures(studio.dark).size
 
   <dialog.Dialog class="export" aria-label="Export both themes" on.close={on.close()}>
@@ -30,6 +31,15 @@ pub view ExportDialog(on.close) {
             </button>
           }
         </div>
+        if @format != :json {
+          <div class="segmented" role="group" aria-label="Write colors as">
+            for choice in Notation.all {
+              <button aria-pressed={choice == @notation} on.click={@notation = choice}>
+                {choice.title}
+              </button>
+            }
+          </div>
+        }
         <button class="primary end" on.click={Files.download(File([@text], @format.file_name))}>
           <Icon name={icons.download}/>"Download"
         </button>
