@@ -28,6 +28,11 @@ form button { align-self: end }
   .own :global(:is(td, th)) { padding-inline: 0 10px }
 }
 
+/* Where the rows aren't cards, the table pads every cell but the button's. */
+@media (width > 48rem) {
+  .own :global(td) { padding-block: 4px }
+}
+
 @media (width < 560px) {
   .own { padding: 12px }
   label.name, label.base { flex-basis: 100% }

@@ -165,3 +165,21 @@ test "a design with surfaces survives being used at random" {
   set_time_limit(120s)
   open_design(having([banner, tooltip], [(:own_text(1), 0xeeeeee)])).run_random_steps(60)
 }
+
+test "on a wide window, Remove lines up with the fields in its row, even beside a reason" {
+  set_time_limit(120s)
+  tab = open_design(having([banner, tooltip]))
+  tab.type("Name of tooltip", "Not a name")
+  tab.press("enter")
+  expect tab.count(css("td .reason")) == 1
+  for width in [1680, 1280, 769] {
+    tab.resize(width, 900)
+    for name in ["banner", "tooltip"] {
+      button = tab.bounding_box("Remove {name}")
+      for label in ["Name of {name}", "What {name} sits on", "Tint of {name}", "Fill of {name}"] {
+        field = tab.bounding_box(label)
+        expect (button.y, button.height) == (field.y, field.height)
+      }
+    }
+  }
+}
