@@ -10,7 +10,7 @@ from support.theme_maker import Design, click, colors_of, download, open_design,
 SURFACES = tower("card")
 TOP = SURFACES[-1][0]
 PARTS = ["[data-surface=card]", "[data-ink=link]", f"[data-surface={TOP}]", f"[data-ink={TOP}_text]"]
-BUTTONS = ["Sky", "Colors", "Pairings", f"Remove {SURFACES[0][0]}", "Undo", "Export"]
+BUTTONS = ["Sky", "Colors", "Pairings", f"Remove {SURFACES[0][0]}", "Undo", "Export", "HSL", "Markdown"]
 
 
 def seconds_worked(tab):
@@ -48,6 +48,13 @@ def main():
                 tab.resize(1280, 800)
                 open_design(tab, address, Design(target=target, pins=pins, surfaces=SURFACES))
                 found += costs(tab)
+
+        # Colors that are nearly white have the most ways to be written in HSL.
+        pins = {(mode, name): "#fffffe" for mode in ["light", "dark"] for name in names}
+        with browser.new_tab() as tab:
+            tab.resize(1280, 800)
+            open_design(tab, address, Design(pins=pins, surfaces=SURFACES))
+            found += costs(tab)
 
     seconds, target = max(found)
     verdict = f"The slowest click, on {target}, took {seconds:.2f} s."
