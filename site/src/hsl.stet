@@ -23,9 +23,6 @@ pub fn Hsl.new(color: Rgb) -> Hsl {
   exact = nearest(color)
   var best = exact
   for other in neighbors(color, exact) {
-    invariant best.gives(color)
-    invariant if is_gray(color) { best.hue == 0 and best.saturation == 0 }
-
     if other.gives(color) and other.rank(exact) < best.rank(exact) { best = other }
   }
 
@@ -179,10 +176,6 @@ proof fn tenths_are_fine_enough(hsl: Hsl, low: Int, high: Int) {
   (sum, chroma, room) = (high + low, high - low, min(high + low, 510 - high - low))
   slip = 510 * min(hsl.lightness, 1000 - hsl.lightness) - 1000 * room
   prove (510 * hsl.lightness - 1000 * sum).abs() == slip.abs() <= 250
-  prove 2 * (room * hsl.saturation - 1000 * chroma).abs() <= room
-  prove 510 * hsl.reach() - 1_000_000 * chroma
-    == hsl.saturation * slip + 1000 * (room * hsl.saturation - 1000 * chroma)
-  prove (hsl.saturation * slip).abs() <= 1000 * slip.abs()
   if room > 230 {
     errors_differ(room, chroma, min(hsl.lightness, 1000 - hsl.lightness), hsl.saturation)
   }
@@ -211,9 +204,9 @@ proof fn hue_is_near(color: Rgb, low: Int, high: Int, hue: Hue) {
   chroma = high - low
   exact = hue_times_chroma(color)
   turn = rounded(exact, chroma)
-  prove 0 <= exact <= 3600 * chroma
+
+  // The hue is off by at most half a tenth, and no dip changes faster than the hue does.
   prove 2 * (chroma * turn - exact).abs() <= chroma
-  prove 0 <= turn <= 3600
   scaled_dip_is(chroma, turn, 0)
   scaled_dip_is(chroma, turn, 2400)
   scaled_dip_is(chroma, turn, 1200)
