@@ -231,3 +231,15 @@ test "HSL changes how each role's color is written, and nothing else" (drawn: De
     expect back_to_hex(text) == write(report, format, notation: :hex)
   }
 }
+
+test "in hex, a design with pins and surfaces is exported byte for byte as it was before HSL" {
+  var design = having([banner, tooltip], [(:sidebar, 0x003366), (:own_text(1), 0xeeeeee)])
+  design.set_pin(:dark, :link, Rgb(0x99ccff))
+  (format, digest) = each(
+    (Format.css, "761ad46e129eecf8f94ea5902d198e3260c96bae5e038c63225b3680a7c01b5b"),
+    (Format.json, "4fd94e59073807166272bd1e72128fbea391137e2374f50e1b681f47a100b8ca"),
+    (Format.markdown, "46fd78b8ad7922f5dd9a50ae8c2e27523785ecb9ee91ac20cc0af35c6a5f22b0"),
+  )
+
+  expect codec.hex(sha256.sha256(write(Report(design), format, notation: :hex))) == digest
+}
