@@ -92,8 +92,8 @@ and Start over leaves it.
 - **The HSL is the same eight-bit color as the hex.** Otherwise a pin would move, and a pairing that
   passed could fail. So the numbers are whole wherever whole numbers give that color, and otherwise
   as few as possible have one decimal place. Most colors need one or two such numbers.
-- Of spellings that are equally short, one with a whole hue comes first, and then the nearest to the
-  color's exact HSL.
+- Of spellings that are equally short, one with a whole hue comes first, and then the one nearest to
+  the color's exact HSL, going by the hue before the rest.
 - The hue is from 0 up to but not including 360. A gray, white or black has a hue and saturation of 0.
 - Numbers that put a channel halfway between two values aren't used, since a browser may round it
   either way. Grays and very round numbers, as in `hsl(30 100% 50%)`, are let through, and round up.
@@ -188,6 +188,9 @@ The claims in studio.stet and app.stet rely on Stet's experimental model of a pa
   for every checked pairing and for no other, with the right ratio, minimum and verdict. Writing a
   color in hex is only tested. (report.stet)
 - The JSON says just what the report does. The CSS and the Markdown are only tested. (exports.stet)
+- The three numbers of any color's HSL round to exactly that color, with a hue under 360, and a gray's
+  have no hue or saturation. That goes by the page's own copy of CSS's formula. Its agreement with a
+  browser, that the numbers are the shortest, and writing them out are only tested. (hsl.stet)
 
 ## What's only tested
 
@@ -198,7 +201,10 @@ The claims in studio.stet and app.stet rely on Stet's experimental model of a pa
 - The preview draws just the listed pairings, and has no text that isn't measured.
 - Pinning a table header, a selected row or a pill changes only the text that's on it.
 - Adding, changing or removing a surface changes no color but its own and those above it.
-- With no surface added, the default design's exports are byte for byte what they were before.
+- In hex, the exports of the default design, and of one with pins and surfaces, are byte for byte
+  what they were before.
+- HSL changes nothing in an export but how each role's color is written, and Chromium reads and
+  paints it as exactly the hex color. (test/hsl.py) The choice isn't saved, shared or undone.
 - A change to a surface that's merged with another tab's agrees with making it on that tab's design.
 - With twelve surfaces and every role pinned, each of the clicks that were tried costs the page under
   a second. (test/speed.py)
@@ -228,10 +234,11 @@ the rule that every pin belongs to a role that the design has.
 
 In site/src, roles.stet says what sits on what and follows what, recipes.stet says where each role
 would like to be, and theme.stet settles them in order. surfaces.stet has the rules for a designer's
-own surfaces, and merging.stet those for two tabs. The page's state is in studio.stet, selection.stet
-and sharing.stet, and views/ draws it. To add a standard role, put it in `standard_roles`, give it a
-row in each table of roles.stet and in recipes.stet, and draw it in views/sample.stet. A saved design
-whose own surface has taken that name would then be damaged, so it needs an upgrade.
+own surfaces, and merging.stet those for two tabs. exports.stet writes the files, and hsl.stet finds
+a color's HSL. The page's state is in studio.stet, selection.stet and sharing.stet, and views/ draws
+it. To add a standard role, put it in `standard_roles`, give it a row in each table of roles.stet and
+in recipes.stet, and draw it in views/sample.stet. A saved design whose own surface has taken that
+name would then be damaged, so it needs an upgrade.
 
 The page uses Stet's look, data_table, code_view, undo, icons, tabs, dialog, toasts, tooltips,
 shortcuts and list_keys. It leaves out these parts:
