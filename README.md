@@ -131,13 +131,21 @@ and Start over leaves it.
 
 ## What's proved
 
-These hold for every brand color, warmth, target, list of your own surfaces and set of pins, in
-calls that return. No proof rules out a panic, and none says what the browser draws.
+These hold for every brand color, warmth, target, list of your own surfaces and set of pins. They
+share these gaps:
+
+- No proof says what the browser draws, flags included, or that the page can't panic or hang.
+- The proofs use the page's own contrast function. It's proved to round down, but its agreement with
+  WCAG's formula is only tested, to within a millionth.
+- They take the page's word for which roles are text, what each sits on, whose pins it follows and
+  which surfaces are solid. That those match the preview and the rules above is only tested.
+- That each control makes the change that you meant, and only when you meant it, is only tested.
+- The claims in studio.stet and app.stet rely on Stet's experimental model of a page.
 
 **Readable, or reported**
 
 - A theme with no pins has no failing pairing. (pairings.stet)
-- Each text role is listed on just one surface. If it isn't pinned, it meets the target whenever
+- Each text role sits on just one surface. If the text isn't pinned, it meets the target whenever
   white or black would there. So it always does if that surface isn't pinned, or the target is at
   most 4.5. (roles.stet, pairings.stet)
 - An edge or a shape that isn't pinned has 3 to 1 on all of its surfaces, unless no shade of its
@@ -145,52 +153,47 @@ calls that return. No proof rules out a panic, and none says what the browser dr
 - On a surface that isn't pinned, white or black meets the target. (promises.stet)
 - A solid surface of your own that isn't pinned has 3 to 1 on what it sits on. Its tint, and the size
   of a soft one's step, are only tested. (promises.stet)
-- Every listed pairing is measured. The failures are just the text that's below the target, and the
-  edges and shapes below 3 to 1. That the list matches what the preview draws is only tested.
-  (pairings.stet)
-- The search along a ramp gives the nearest shade that passes, or else the best there is. That a
-  theme uses that very shade is only tested. (fitting.stet)
-
-The proofs go by the page's own contrast function. It's proved to round down, but its agreement
-with WCAG's formula is only tested, to within a millionth.
+- Every pairing is measured. Those that count as failing are exactly the text that's below the
+  target, and the edges and shapes below 3 to 1. (pairings.stet)
+- The search along a ramp finds the nearest shade that passes, or else the best there is. That a
+  theme uses that very shade is only tested. So are the pin that the inspector blames for a failure
+  and the shade that it offers. (fitting.stet)
 
 **Pins**
 
-- A pinned role has exactly its pin's color, in its theme and in the report that exports are written
-  from. Setting or freeing one pin changes no other. (promises.stet, report.stet, studio.stet)
+- A pinned role has exactly its pin's color. Setting or freeing one pin changes no other pin.
+  (promises.stet, studio.stet)
 - A role that follows a pin, and isn't pinned itself, has exactly that pin's color if it meets the
-  target on the role's surface. Whose pins each role follows, and the shade that it takes otherwise,
-  are only tested. (promises.stet)
-- Adding or changing a surface keeps every pin and every other surface, and a refusal changes
-  nothing. Removing one drops its own pins and no others. Which changes are refused, where the
-  surfaces on a removed one go, and that no other color moves are only tested. (design.stet,
-  studio.stet)
-- Setting the page's brand, warmth or target changes that choice alone, and keeps every pin. Both
+  target on the role's surface. The shade that it takes otherwise is only tested. (promises.stet)
+- Adding or changing a surface keeps every pin, and a refusal changes nothing. Removing one drops its
+  own pins and no others. Which changes are refused, what becomes of your other surfaces, and that no
+  other color moves are only tested. (design.stet, studio.stet)
+- Setting the brand, the warmth or the target changes that choice alone, and keeps every pin. Both
   themes are always worked out from the design as it now is. (studio.stet)
-- Only the inspector can reach `set_pin`, and only the editor of surfaces `put_surface` and
-  `remove_surface`. Only the masthead and a link can reach `replace_design`. Only the masthead, the
-  page's own key handler, the color fields of the choices and the inspector, and the editor's name
-  fields can reach undo and redo. So no handler of a preview or of the results can call any of them.
-  What Undo restores and what each control passes are only tested. A function that's added to
-  studio.stet needs a claim of its own. (app.stet)
-- When a tab catches up with the saved design, it keeps its unsaved changes to pins, and takes every
-  other pin from the design that it read, for each role that's still there. Which surfaces are still
-  there, what the page says was dropped, reading that design, saving the result and asking about a
-  link are only tested. (merging.stet, studio.stet)
-
-The claims in studio.stet and app.stet rely on Stet's experimental model of a page.
+- Only the inspector can set a pin, and only Your surfaces can edit a surface. Only the buttons at
+  the top of the page and a link can replace the design. A click in a preview, the ramps or the tables
+  of results can do none of these, and can't undo or redo. What Undo and Redo bring back is only
+  tested. (app.stet)
+- When a tab takes in another's changes, it keeps its own unsaved changes to pins, and takes every
+  other pin from the saved design. That holds for each role that's left. Which surfaces are left, what
+  the page says was dropped, reading and saving the design, and asking about a link are only tested.
+  (merging.stet, studio.stet)
 
 **Exports**
 
-- The report has the same names for both themes, one for each role, and no two are alike. That
-  rests on a design's names being checked whenever its surfaces change. (report.stet, surfaces.stet)
-- It gives each role the color that it has in that theme, and says whether it's pinned. It has a row
-  for every checked pairing and for no other, with the right ratio, minimum and verdict. Writing a
-  color in hex is only tested. (report.stet)
-- The JSON says just what the report does. The CSS and the Markdown are only tested. (exports.stet)
-- The three numbers of any color's HSL round to exactly that color, with a hue under 360, and a gray's
-  have no hue or saturation. That goes by the page's own copy of CSS's formula. Its agreement with a
-  browser, that the numbers are the shortest, and writing them out are only tested. (hsl.stet)
+Every export is written from one report of the colors and pairings. The report and the JSON are
+proved. The text of the CSS and the Markdown, a color's hex digits, and what the dialog shows, copies
+and downloads are only tested.
+
+- The report has the same names for both themes, one for each role. No two are alike, since the names
+  are checked whenever your surfaces change. (report.stet, surfaces.stet)
+- It gives each role the color that it has in that theme, pins included, and says whether it's
+  pinned. It has a row for every checked pairing and for no other, with the right ratio, minimum and
+  verdict. (report.stet)
+- The JSON reads back as exactly the report. (exports.stet)
+- The HSL numbers that are found for any color give exactly that color, by the page's own copy of
+  CSS's formula. The hue is under 360, and a gray's hue and saturation are 0. That a browser agrees,
+  and that the numbers are the shortest, are only tested. (hsl.stet)
 
 ## What's only tested
 
@@ -239,6 +242,9 @@ a color's HSL. The page's state is in studio.stet, selection.stet and sharing.st
 it. To add a standard role, put it in `standard_roles`, give it a row in each table of roles.stet and
 in recipes.stet, and draw it in views/sample.stet. A saved design whose own surface has taken that
 name would then be damaged, so it needs an upgrade.
+
+app.stet's claims limit who may call each function of studio.stet that can change a pin or a surface.
+They go by name, so a new function there needs a claim of its own.
 
 The page uses Stet's look, data_table, code_view, undo, icons, tabs, dialog, toasts, tooltips,
 shortcuts and list_keys. It leaves out these parts:
