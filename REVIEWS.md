@@ -1,5 +1,65 @@
 # Reviews
 
+## 2027-01-08, second review, of 9f65d8a
+
+The code is the same as at the review below, so that review's three bugs are still open. This one
+looked elsewhere, and saw two more in the built page in Chromium. Neither harms the design, a color
+or a verdict.
+
+### Bugs, worst first
+
+**1. Copying a selection from a long export can lose a line.**
+
+- Input: in a window of 1400 by 900, add six surfaces to the default design, and open Export, at
+  CSS. Press the mouse at the start of `:root {`, and drag down to line 16. Keep the button down and
+  the mouse still, and turn the wheel 25 notches. Then move the mouse a little, let go, and press
+  Ctrl+C.
+- Right answer: the clipboard has the selected lines, just as they are in the file.
+- What it did, every time: line 17, `--selected-row-muted-text: #6b6763;`, was copied as `[… +1]`,
+  with no warning. Chromium reads the pasted CSS without that color and without the next one,
+  `--sidebar`, so the light theme lacks two names.
+- The default design's JSON loses its line 17 in the same way. The CSS with five surfaces (290
+  lines) was copied whole, and with six (308 lines) it wasn't.
+- The Copy button, Download, Ctrl+A and Shift+click all gave the right text. So did a drag in which
+  the mouse kept moving.
+
+**2. A table's search says "No results" for colors and ratios that the table shows.**
+
+- Input: in the default design, open Colors and search for `#5b4bd6`. Then open Pairings, and search
+  for `5.14` or `4.5`.
+- Right answer: the row for button, which shows #5b4bd6. Then Muted text on page, which shows 5.14,
+  and the 44 pairings that need 4.5.
+- What it did: each search found nothing, which reads as if the theme didn't use the brand color.
+  `514` and `450` do find those pairings, though the table shows neither number.
+
+### For the owner to decide
+
+- **Should the previews hold out against a browser that darkens every page?** README.md says that no
+  proof covers what the browser draws. With Chromium's Auto Dark Mode flag on a light device
+  (`--enable-features=WebContentsForceDark`), the light preview's page was painted #232221, not
+  #f6f5f3. The dark preview's "Pressed" was #fffcff on #b6baff, which is 1.80, under "All 29 pairings
+  pass". On a dark device the flag changed none of these.
+- **Should scrolling on a phone be able to move a slider?** At 390 wide, a swipe up that began on the
+  contrast slider scrolled the page, and also changed the target from 4.5 to 16.3. Undo takes it
+  back. A plain slider does the same in Chromium, but here it recolors both themes.
+
+### What else was tried, and held
+
+- 880 random steps that mixed surfaces, pins, advice, undo, and sorting and searching the tables.
+  After every other step, the controls and the tables' rows agreed with the link and the JSON.
+- With twelve surfaces, all 130 pairings and 88 colors could be reached by scrolling and by Tab, at
+  360, 700 and 1400 wide. Copy and Download agreed in all three formats.
+- A typed color followed by a tap on another part, a picker left by clicking another part, Enter in
+  an input method, Ctrl+Z on a Russian keyboard or with Caps Lock, and a double click on Remove.
+- Back, Forward and a reload while a link was asking, a link over the export dialog, a link with a
+  query, and coming Back to a page that the browser hadn't kept.
+- Blocked storage, a tab closed straight after a change, and three crashes in a row with two tabs.
+- 63 colors typed as oklch, lab, hsl and others. All matched Chromium's, but for one that lies halfway
+  between two values, `hwb(200 10% 30%)`.
+- A slider and the advice with all 176 colors pinned, where the longest pause was 124 ms.
+
+No browser but Chromium was tried, and touch was emulated.
+
 ## 2027-01-08, of 25fa9da
 
 Three bugs, all seen in the built page in Chromium. None breaks a rule of SPEC.md or a proved rule.
