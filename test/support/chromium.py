@@ -14,6 +14,7 @@ import time
 from contextlib import contextmanager, suppress
 
 NAMES = ["chrome-headless-shell", "chromium", "chromium-browser", "google-chrome"]
+KEY_CODES = {"Enter": 13, "Escape": 27, "ArrowLeft": 37, "ArrowUp": 38, "ArrowRight": 39, "ArrowDown": 40}
 
 
 def wait_until(condition, description):
@@ -73,6 +74,23 @@ class Tab:
 
     def wait_for(self, script):
         wait_until(lambda: self.run(f"Boolean({script})"), script)
+
+    def press(self, key):
+        named = {"key": key, "windowsVirtualKeyCode": KEY_CODES[key]}
+        self.call("Input.dispatchKeyEvent", type="keyDown", text="\r" if key == "Enter" else "", **named)
+        self.call("Input.dispatchKeyEvent", type="keyUp", **named)
+
+    def box(self, selector):
+        return self.run(f"document.querySelector({selector!r}).getBoundingClientRect().toJSON()")
+
+    def mouse(self, action, x, y, **details):
+        self.call("Input.dispatchMouseEvent", type=f"mouse{action}", x=x, y=y, **details)
+
+    def click(self, selector):
+        """Clicks with the mouse, which a script's click() can't stand in for in a picker."""
+        box = self.box(selector)
+        for action in ["Pressed", "Released"]:
+            self.mouse(action, box["x"] + box["width"] / 2, box["y"] + box["height"] / 2, button="left", clickCount=1)
 
     def resize(self, width, height, pixel_ratio=1):
         size = {"width": width, "height": height, "deviceScaleFactor": pixel_ratio}
