@@ -1,10 +1,24 @@
 #!/usr/bin/env python3
 """Uses Chromium's own color picker, and expects the design to change only if a color is chosen."""
 
-from support.chromium import launch, wait_until
-from support.theme_maker import Design, click, open_design, serve_site
+import itertools
+import random
+from dataclasses import replace
 
-ROLE_PICKER = "#inspector [type=color]"
+from support.chromium import launch, wait_until
+from support.theme_maker import Design, click, open_design, reload, serve_site
+
+ROLE_PICKER, BRAND_PICKER = "#inspector [type=color]", ".choices [type=color]"
+ARROWS = ["ArrowDown", "ArrowUp", "ArrowLeft", "ArrowRight"]
+
+# Enter, Escape, or a click on a heading or on another part of a preview.
+ENDINGS = ["Enter", "Escape", "h1", "[data-mode=dark] [data-ink=link]"]
+
+# A page doesn't hear of its own writes, so this stands for another tab's save that it missed.
+SAVE_UNHEARD = """warmth => {
+    const key = Object.keys(localStorage).find(key => key.endsWith('/design'))
+    localStorage[key] = JSON.stringify({...JSON.parse(localStorage[key]), warmth})
+}"""
 
 
 class Picker:
@@ -13,6 +27,7 @@ class Picker:
     def __init__(self, tab, selector=ROLE_PICKER):
         self.tab, self.input = tab, f"document.querySelector({selector!r})"
         self.first_color = self.color()
+        tab.run(f"{self.input}.addEventListener('input', event => {{ window.picked = event.target.value }}, true)")
         tab.click(selector)
         wait_until(self.is_open, "the picker to open")
 
@@ -30,9 +45,15 @@ class Picker:
         before = self.color()
         self.press_until(key, lambda: self.color() != before)
 
-    def close(self, key):
+    def go_back(self):
+        self.press_until("Escape", lambda: self.tab.run("picked") == self.first_color)
+
+    def close(self, ending):
         """The first Escape goes back to the first color, and the second closes the picker."""
-        self.press_until(key, lambda: not self.is_open())
+        if ending in ["Enter", "Escape"]:
+            self.press_until(ending, lambda: not self.is_open())
+        else:
+            self.tab.click(ending)
 
 
 def select(tab, slug):
@@ -53,6 +74,13 @@ def expect_shown(tab, color, pinning, can_undo):
     assert shown(tab) == [color, pinning, can_undo], f"{shown(tab)} isn't {[color, pinning, can_undo]}"
 
 
+def link_of(tab):
+    tab.run("window.link = null; navigator.clipboard.writeText = async text => { window.link = text }")
+    click(tab, "Copy link")
+    tab.wait_for("window.link")
+    return tab.run("new URL(link).hash")
+
+
 def darken_button_text(tab, closing_key):
     select(tab, "button_text")
     picker = Picker(tab)
@@ -64,13 +92,9 @@ def darken_button_text(tab, closing_key):
 def escape_leaves_a_role_free(tab):
     darken_button_text(tab, "Escape")
     expect_shown(tab, "#ffffff", "Auto", can_undo=False)
-    tab.run("navigator.clipboard.writeText = async text => { window.link = text }")
-    click(tab, "Copy link")
-    tab.wait_for("window.link")
-    assert tab.run("link").endswith("/" + Design().link())
+    assert link_of(tab) == Design().link()
 
-    tab.call("Page.reload")
-    tab.wait_for("!window.link && document.querySelector('.preview')")
+    reload(tab)
     select(tab, "button_text")
     click(tab, "Sunflower")
     expect_shown(tab, "#160d00", "Auto", can_undo=True)
@@ -98,13 +122,61 @@ def escape_leaves_a_pin(tab):
     expect_shown(tab, automatic, "Auto", can_undo=False)
 
 
+def wander(tab, design, selector, ending, goes_back, misses_a_save, rng):
+    """A picker makes one step if it closes on a new color, and otherwise does nothing at all.
+
+    This undoes any such step, and keeps `design` the same as the page's.
+    """
+    select(tab, "muted_text")
+    if misses_a_save:
+        design.warmth = -design.warmth
+        tab.run(f"({SAVE_UNHEARD})({design.warmth})")
+    else:
+        # This leaves a step to redo, and none to undo.
+        click(tab, "AAA")
+        click(tab, "Undo")
+
+    picker = Picker(tab, selector)
+    for round_number in range(rng.randint(1, 2)):
+        if round_number > 0:
+            picker.go_back()
+        picker.move("ArrowDown")
+        for key in rng.choices(ARROWS, k=rng.randrange(4)):
+            tab.press(key)
+    if goes_back:
+        picker.go_back()
+    picker.close(ending)
+
+    color = tab.run("picked")
+    if color != picker.first_color:
+        change = {"brand": color} if selector == BRAND_PICKER else {"pins": {("light", "muted-text"): color}}
+        assert link_of(tab) == replace(design, **change).link(), "the color wasn't taken"
+        click(tab, "Undo")
+    assert link_of(tab) == design.link(), f"{link_of(tab)} isn't {design.link()}"
+    assert tab.run("document.querySelector('[aria-label=Undo]').disabled"), "there's a step to undo"
+    if not misses_a_save:
+        assert not tab.run("document.querySelector('[aria-label=Redo]').disabled"), "Redo was lost"
+
+
 def main():
+    rng = random.Random(1)
+    pinned = {("light", "muted-text"): "#6a5040"}
     with serve_site() as address, launch() as browser:
         for check in [enter_pins_a_role, escape_leaves_a_pin, escape_leaves_a_role_free]:
             with browser.new_tab() as tab:
                 tab.resize(1400, 900)
                 open_design(tab, address, Design())
                 check(tab)
+
+        for pins, selector in [({}, ROLE_PICKER), (pinned, ROLE_PICKER), (pinned, BRAND_PICKER)]:
+            with browser.new_tab() as tab:
+                design = Design(warmth=50, pins=pins)
+                tab.resize(1400, 900)
+                open_design(tab, address, design)
+                # Opening the link was a step.
+                reload(tab)
+                for way in itertools.product(ENDINGS, [False, True], [False, True]):
+                    wander(tab, design, selector, *way, rng)
 
     print("A picker changed the design only when a color was chosen.")
 

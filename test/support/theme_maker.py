@@ -71,6 +71,12 @@ def open_design(tab, address, design):
     tab.wait_for("document.querySelector('.preview') && !location.hash")
 
 
+def reload(tab):
+    """Page.reload won't do, since it returns while the old page is still there."""
+    tab.call("Page.navigate", url=tab.run("location.href"))
+    tab.wait_for("document.querySelector('.preview')")
+
+
 def click(tab, label):
     button = f"""[...document.querySelectorAll('button')]
         .find(button => (button.ariaLabel ?? button.textContent.trim()) == {label!r})"""
