@@ -31,6 +31,7 @@ only in Chromium.
    target up to 4.5 it never fails, whatever else is pinned.
 5. Adding, changing or removing a surface of your own changes no color but its own four and those of
    the surfaces above it. No pin moves, or passes to another surface.
+6. A role is pinned only when you choose a color for it or press Pin.
 
 Each text role sits on one surface, and pinning a table header, a selected row or a pill changes
 only the text that's on it. These roles follow another's pin, in the same theme:
@@ -107,6 +108,8 @@ and Start over leaves it.
   text that's too faint fails.
 - A typed color is pinned on Enter or on leaving the field, even if the role had that color already.
   Until then, Escape or Ctrl+Z drops it. To hold a role's present color without typing, use Pin.
+- A color picker that closes on the color it opened with, however it's closed, leaves the design as
+  it was, with no step to undo. On any other color, it makes one step.
 - A surface that isn't pinned moves to make room for its text, so a button may not be exactly the
   brand's color. Pin it if it has to be.
 - Only the edges and the focus ring have two surfaces. If no shade suits both, they take the shade
@@ -115,7 +118,7 @@ and Start over leaves it.
   another tab.
 - The design is one saved value, so if two tabs save within about 5 ms, one change may be lost.
 - A tab that missed another's changes, as a frozen one can, takes them in at its own next change,
-  and forgets its undo history.
+  and forgets its undo history. A slider's or a picker's move that's under way stays one step.
 - If a save fails, the tab warns of it. Its next change saves all of its unsaved changes, and keeps
   another tab's. Where both changed the same pin or choice, the later save wins.
 - A link asks before it replaces any work, even work that another tab saved and this one missed. It
@@ -172,8 +175,8 @@ share these gaps:
   themes are always worked out from the design as it now is. (studio.stet)
 - Only the inspector can set a pin, and only Your surfaces can edit a surface. Only the buttons at
   the top of the page and a link can replace the design. A click in a preview, the ramps or the tables
-  of results can do none of these, and can't undo or redo. What Undo and Redo bring back is only
-  tested. (app.stet)
+  of results can do none of these, and can't undo or redo. What Undo, Redo and a canceled picker
+  bring back is only tested. (app.stet)
 - When a tab takes in another's changes, it keeps its own unsaved changes to pins, and takes every
   other pin from the saved design. That holds for each role that's left. Which surfaces are left, what
   the page says was dropped, reading and saving the design, and asking about a link are only tested.
@@ -216,6 +219,8 @@ and downloads are only tested.
 - The colors and pairings in the CSS and the Markdown read back as the report's, and the JSON's
   verdicts agree with WCAG's formula when they're worked out again from its hex colors.
 - Sessions that mix choices, pins, undo, redo and reloads agree with a plain list of versions.
+- Chromium's own picker changes the design just when it closes on a new color, by a key or by a
+  click elsewhere, even in a tab that missed a save. (test/picker.py)
 - Pins outlast a second tab and a tab that missed a save, unless two save at once. An open tab
   keeps them if storage is full, wiped or damaged.
 - Sessions that mix failed saves with another tab's, heard or missed, agree with a plain model.

@@ -15,9 +15,9 @@ ARROWS = ["ArrowDown", "ArrowUp", "ArrowLeft", "ArrowRight"]
 ENDINGS = ["Enter", "Escape", "h1", "[data-mode=dark] [data-ink=link]"]
 
 # A page doesn't hear of its own writes, so this stands for another tab's save that it missed.
-SAVE_UNHEARD = """warmth => {
+SAVE_UNHEARD = """changes => {
     const key = Object.keys(localStorage).find(key => key.endsWith('/design'))
-    localStorage[key] = JSON.stringify({...JSON.parse(localStorage[key]), warmth})
+    localStorage[key] = JSON.stringify({...JSON.parse(localStorage[key]), ...changes})
 }"""
 
 
@@ -122,6 +122,16 @@ def escape_leaves_a_pin(tab):
     expect_shown(tab, automatic, "Auto", can_undo=False)
 
 
+def escape_leaves_a_pin_that_was_missed(tab):
+    click(tab, "Pine")
+    select(tab, "link")
+    tab.run(f"({SAVE_UNHEARD})({{pins: [[['light', 'link'], {{red: 6, green: 69, blue: 173}}]]}})")
+    picker = Picker(tab)
+    picker.move("ArrowDown")
+    picker.close("Escape")
+    expect_shown(tab, "#0645ad", "Pin", can_undo=False)
+
+
 def wander(tab, design, selector, ending, goes_back, misses_a_save, rng):
     """A picker makes one step if it closes on a new color, and otherwise does nothing at all.
 
@@ -130,7 +140,7 @@ def wander(tab, design, selector, ending, goes_back, misses_a_save, rng):
     select(tab, "muted_text")
     if misses_a_save:
         design.warmth = -design.warmth
-        tab.run(f"({SAVE_UNHEARD})({design.warmth})")
+        tab.run(f"({SAVE_UNHEARD})({{warmth: {design.warmth}}})")
     else:
         # This leaves a step to redo, and none to undo.
         click(tab, "AAA")
@@ -162,7 +172,12 @@ def main():
     rng = random.Random(1)
     pinned = {("light", "muted-text"): "#6a5040"}
     with serve_site() as address, launch() as browser:
-        for check in [enter_pins_a_role, escape_leaves_a_pin, escape_leaves_a_role_free]:
+        for check in [
+            enter_pins_a_role,
+            escape_leaves_a_pin,
+            escape_leaves_a_role_free,
+            escape_leaves_a_pin_that_was_missed,
+        ]:
             with browser.new_tab() as tab:
                 tab.resize(1400, 900)
                 open_design(tab, address, Design())

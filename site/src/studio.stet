@@ -79,11 +79,13 @@ pub fn catch_up() {
     toasts.show(notice, kind: :warning, duration: 0s)
   }
 
+  // A step that's under way stays one step, which now starts from the other tab's changes.
+  step_start = merging.merge(newest, @last_saved, @last_merged, @before_step)
   (@last_saved, @last_merged) = (newest, merged)
-  if merged == @current { return }
+  if merged == @current and step_start == @before_step { return }
 
   // The history goes too, or Undo here would erase what was done there.
-  (@current, @before_step) = (merged, merged)
+  (@current, @before_step) = (merged, step_start)
   @history.clear()
 }
 
@@ -151,6 +153,13 @@ pub fn end_step() {
   if @current == @before_step { return }
   @history.record(@before_step)
   @before_step = @current
+}
+
+// Takes back the changes since the last `end_step`, and leaves Undo and Redo as they were.
+pub fn cancel_step() {
+  claim identical(@current, old @before_step) and identical(@history, old @history)
+
+  @current = @before_step
 }
 
 pub fn replace_design(design: Design) {

@@ -38,6 +38,7 @@ view BrandChoice() {
         color={studio.current.brand}
         on.pick={studio.set_brand(value)}
         on.finish={studio.end_step()}
+        on.cancel={studio.cancel_step()}
       />
       <div class="starters">
         for starter in Starter.all {

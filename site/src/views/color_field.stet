@@ -4,10 +4,12 @@ import ../undo_keys
 
 type Entry = settled | edited | refused
 
-// `on.pick` comes again and again while the picker is open, and `on.finish` once at the end.
-pub view ColorField(label: Str, color: Rgb, on.pick: Rgb, on.finish) {
+// `on.pick` comes again and again while the picker is open, and `on.finish` before and after that.
+// `on.cancel` takes back the picks since the last `on.finish`.
+pub view ColorField(label: Str, color: Rgb, on.pick: Rgb, on.finish, on.cancel) {
   var typed = color.hex()
   var entry = Entry.settled
+  var opened_with: Rgb? = none
 
   task follow_color {
     restart on color
@@ -24,6 +26,22 @@ pub view ColorField(label: Str, color: Rgb, on.pick: Rgb, on.finish) {
     } else {
       @entry = :refused
     }
+  }
+
+  fn open_picker() {
+    @opened_with = color
+    on.finish()
+  }
+
+  // A picker that closes on its first color sends no event, so this cancels as soon as it's there.
+  fn move_picker(text: Str) {
+    if @opened_with is none { open_picker() }
+    if Rgb.parse(text) == @opened_with { on.cancel() } else { accept(text) }
+  }
+
+  fn close_picker() {
+    @opened_with = none
+    on.finish()
   }
 
   // The browser's own undo only drops the typing, or it could bring back an older color to pin.
@@ -49,8 +67,9 @@ pub view ColorField(label: Str, color: Rgb, on.pick: Rgb, on.finish) {
       type="color"
       aria-label="Pick {label.lower_ascii()}"
       value={color.hex()}
-      on.input={accept(value)}
-      on.change={on.finish()}
+      on.click={open_picker()}
+      on.input={move_picker(value)}
+      on.change={close_picker()}
     />
     <input
       class="code"

@@ -69,6 +69,7 @@ view PinEditor() {
       color={@color}
       on.pick={studio.set_pin(selection.mode, selection.role, value)}
       on.finish={studio.end_step()}
+      on.cancel={studio.cancel_step()}
     />
     // These aren't one toggle, since leaving the field pins the role just before the click lands.
     <div class="segmented" role="group" aria-label="Pinning">
