@@ -80,6 +80,11 @@ class Tab:
         self.call("Input.dispatchKeyEvent", type="keyDown", text="\r" if key == "Enter" else "", **named)
         self.call("Input.dispatchKeyEvent", type="keyUp", **named)
 
+    def press_with_ctrl(self, letter):
+        named = {"key": letter, "windowsVirtualKeyCode": ord(letter.upper()), "modifiers": 2}
+        for kind in ["keyDown", "keyUp"]:
+            self.call("Input.dispatchKeyEvent", type=kind, **named)
+
     def box(self, selector):
         return self.run(f"document.querySelector({selector!r}).getBoundingClientRect().toJSON()")
 

@@ -1,0 +1,87 @@
+#!/usr/bin/env python3
+"""Selects parts of the exports with the mouse, and expects to copy just what's in the files."""
+
+import re
+
+from support.chromium import launch
+from support.theme_maker import Design, click, download, open_design, serve_site, tower
+
+FILE_NAMES = {"CSS": "theme.css", "JSON": "theme.json", "Markdown": "theme.md"}
+HELD = {"button": "left", "buttons": 1}
+
+# Where the selection starts and ends, each as a line's number and the text before it on that line.
+ENDS = """(() => {
+    const range = getSelection().getRangeAt(0)
+    return [[range.startContainer, range.startOffset], [range.endContainer, range.endOffset]].map(([node, offset]) => {
+        const line = (node instanceof Element ? node : node.parentElement).closest('[data-line]')
+        const before = new Range()
+        before.setStart(line, 0)
+        before.setEnd(node, offset)
+        return [+line.dataset.line, before.toString()]
+    })
+})()"""
+
+
+def draw(tab):
+    tab.run("new Promise(done => requestAnimationFrame(() => requestAnimationFrame(done)))")
+
+
+def prepare(tab, address, surfaces):
+    permissions = ["clipboardReadWrite", "clipboardSanitizedWrite"]
+    tab.browser.call("Browser.grantPermissions", permissions=permissions, **tab.context)
+    tab.resize(1400, 900)
+    open_design(tab, address, Design(surfaces=surfaces))
+
+
+def show(tab, title):
+    """Opens the dialog at a format, and returns that file."""
+    text = download(tab, title, FILE_NAMES[title])
+    click(tab, "Export")
+    tab.wait_for("document.querySelector('dialog[open] pre') && !document.getAnimations().length")
+    return text
+
+
+def drag(tab, start, end, notches=0):
+    """Drags between two points of the text's box. The wheel turns while the mouse is still at the end."""
+    box = tab.box("dialog pre")
+    (x, y), (to_x, to_y) = [(box["x"] + x, box["y"] + y) for x, y in [start, end]]
+    tab.run("getSelection().removeAllRanges()")
+    tab.mouse("Pressed", x, y, clickCount=1, **HELD)
+    for share in [0.1, 0.5, 1]:
+        tab.mouse("Moved", x + (to_x - x) * share, y + (to_y - y) * share, **HELD)
+    for _ in range(abs(notches)):
+        tab.mouse("Wheel", to_x, to_y, deltaX=0, deltaY=120 if notches > 0 else -120, **HELD)
+        draw(tab)
+    tab.mouse("Moved", to_x + 3, to_y + 3, **HELD)
+    tab.mouse("Released", to_x + 3, to_y + 3, button="left", clickCount=1)
+    draw(tab)
+
+
+def copied(tab):
+    tab.run("navigator.clipboard.writeText('')")
+    tab.press_with_ctrl("c")
+    return tab.run("navigator.clipboard.readText()")
+
+
+def expect_selection_is_copied(tab, text):
+    line_starts = [0] + [newline.end() for newline in re.finditer("\n", text)]
+    start, end = [line_starts[number - 1] + len(before) for number, before in tab.run(ENDS)]
+    found = copied(tab)
+    strays = set(found.splitlines()) - set(text[start:end].splitlines())
+    assert found == text[start:end], f"the copy isn't the selection, and has {strays}"
+    return found
+
+
+def main():
+    with serve_site() as address, launch() as browser:
+        for title, surfaces in [("JSON", []), ("CSS", tower("page", 6))]:
+            with browser.new_tab() as tab:
+                prepare(tab, address, surfaces)
+                text = show(tab, title)
+                drag(tab, (52, 18), (200, 318), notches=25)
+                assert expect_selection_is_copied(tab, text).count("\n") > 100
+
+    print("Every selection was copied just as it is in the file.")
+
+
+main()
