@@ -1,6 +1,7 @@
 #!/usr/bin/env python3
 """Selects parts of the exports with the mouse, and expects to copy just what's in the files."""
 
+import random
 import re
 
 from support.chromium import launch
@@ -72,7 +73,31 @@ def expect_selection_is_copied(tab, text):
     return found
 
 
+def try_selections(tab, text, rng):
+    """However a selection is made, its copy is one stretch of the file."""
+    box = tab.box("dialog pre")
+
+    def anywhere():
+        return rng.uniform(5, 500), rng.uniform(15, box["height"] - 30)
+
+    drag(tab, (52, 18), (200, 318), notches=25)
+    assert expect_selection_is_copied(tab, text).count("\n") > 100
+    for notches in [-rng.randint(1, 20), 0, rng.randint(1, 20)]:
+        drag(tab, anywhere(), anywhere(), notches)
+        expect_selection_is_copied(tab, text)
+
+    # These overshoot onto the file's name, the buttons, the heading and the page below.
+    for y in [-20, -70, -120, box["height"] + 100]:
+        drag(tab, (100, 200), (20, y))
+        found = copied(tab)
+        assert found and found in text, f"{found[:40]!r}… isn't in the file"
+
+    tab.press_with_ctrl("a")
+    assert copied(tab) == text, "selecting all didn't copy the file"
+
+
 def main():
+    rng = random.Random(1)
     with serve_site() as address, launch() as browser:
         for title, surfaces in [("JSON", []), ("CSS", tower("page", 6))]:
             with browser.new_tab() as tab:
@@ -80,6 +105,14 @@ def main():
                 text = show(tab, title)
                 drag(tab, (52, 18), (200, 318), notches=25)
                 assert expect_selection_is_copied(tab, text).count("\n") > 100
+
+        with browser.new_tab() as tab:
+            prepare(tab, address, tower("card"))
+            for notation, titles in [("Hex", ["JSON", "Markdown", "CSS"]), ("HSL", ["Markdown", "CSS"])]:
+                for label in ["Export", notation]:
+                    click(tab, label)
+                for title in titles:
+                    try_selections(tab, show(tab, title), rng)
 
     print("Every selection was copied just as it is in the file.")
 
