@@ -32,6 +32,8 @@ only in Chromium.
 5. Adding, changing or removing a surface of your own changes no color but its own four and those of
    the surfaces above it. No pin moves, or passes to another surface.
 6. A role is pinned only when you choose a color for it or press Pin.
+7. Any text that you copy from an export is that file's own text. Nothing else in the dialog can be
+   selected.
 
 Each text role sits on one surface, and pinning a table header, a selected row or a pill changes
 only the text that's on it. These roles follow another's pin, in the same theme:
@@ -214,6 +216,8 @@ and downloads are only tested.
 - A change to a surface that's merged with another tab's agrees with making it on that tab's design.
 - With twelve surfaces and every role pinned, each of the clicks that were tried costs the page under
   a second. (test/speed.py)
+- A selection in an export is copied just as it is in the file, whether it's made by dragging, by
+  the wheel or by Ctrl+A. (test/copying.py)
 - The exported CSS puts the right theme's names and colors in force, on a light or a dark device,
   with each `data-theme` or none. (test/stylesheet.py)
 - The colors and pairings in the CSS and the Markdown read back as the report's, and the JSON's
@@ -251,9 +255,11 @@ name would then be damaged, so it needs an upgrade.
 app.stet's claims limit who may call each function of studio.stet that can change a pin or a surface.
 They go by name, so a new function there needs a claim of its own.
 
-The page uses Stet's look, data_table, code_view, undo, icons, tabs, dialog, toasts, tooltips,
+The page uses Stet's look, data_table, viewer_parts, undo, icons, tabs, dialog, toasts, tooltips,
 shortcuts and list_keys. It leaves out these parts:
 
+- extra/code_view draws only part of a long file, and a copied selection can then lose a line.
+  views/file_text.stet draws every line, with the same frame and colors.
 - `palette` and extra/themed have fixed roles and minimums, and no pins, so they can't make the
   previews.
 - A dialog's `Sheet` is modal, and the previews have to stay clickable behind a phone's inspector.

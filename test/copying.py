@@ -46,6 +46,9 @@ def drag(tab, start, end, notches=0):
     """Drags between two points of the text's box. The wheel turns while the mouse is still at the end."""
     box = tab.box("dialog pre")
     (x, y), (to_x, to_y) = [(box["x"] + x, box["y"] + y) for x, y in [start, end]]
+    # Chromium selects nothing from a press on the very edge between two lines.
+    line = tab.run(f"document.elementFromPoint({x}, {y}).closest('[data-line]').getBoundingClientRect().toJSON()")
+    y = (max(line["top"], box["top"]) + line["bottom"]) / 2
     tab.run("getSelection().removeAllRanges()")
     tab.mouse("Pressed", x, y, clickCount=1, **HELD)
     for share in [0.1, 0.5, 1]:

@@ -1,7 +1,8 @@
 .export {
   width: min(100% - 24px, 58rem);
   max-width: none;
-  --code-max-height: 52dvh;
+  /* Only the file can be selected, so that a copy has none of the dialog's own words. */
+  user-select: none;
   /* Otherwise only the hex colors that start with a digit would be highlighted. */
   --code-number: currentColor;
 }

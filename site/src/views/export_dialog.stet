@@ -1,12 +1,12 @@
 // Both themes as a file to copy or download.
 import browser
 import icons { Icon }
-import extra/code_view
 import widgets/dialog
 import ../exports { Format, Notation }
 import ../pairings
 import ../report { Report }
 import ../studio
+import ./file_text { FileText }
 
 var format = Format.css
 var notation = Notation.hex
@@ -49,7 +49,7 @@ pub view ExportDialog(on.close) {
           "{@failing.with_noun("pairing fails", "pairings fail")}, and the file says so."
         </p>
       }
-      <code_view.Code text={@text} title={@format.file_name}/>
+      <FileText name={@format.file_name} text={@text}/>
     </div>
   </dialog.Dialog>
 }
