@@ -1,5 +1,8 @@
 import test_tabs { css, open_tab, wait }
-import ./helpers { inspect, is_drawn, pin }
+import ../design { Design }
+import ../designs { having }
+import ../roles { Role }
+import ./helpers { inspect, is_drawn, open_design, pin, saved_design }
 
 with test_tabs
 
@@ -55,4 +58,43 @@ test "the advice reads well with a name that isn't a thing" {
   pin(tab, :light, :success, "#777")
   inspect(tab, :light, :success_text)
   expect tab.is_visible("A pin is in the way. Changing the one on “Success” would help most.")
+}
+
+test "a failure leads to the one pin in its way, though freeing that would fail others" {
+  set_time_limit(120s)
+  (surface, text, faint_text, failing) = each<(Role, Role, Role, List<Role>)>(
+    (:card, :card_text, :card_muted_text, [:button_edge]),
+    (:field, :field_text, :placeholder, [:field_edge, :focus_ring]),
+  )
+
+  var design = having([], [(surface, 0x555555), (text, 0xffffff), (faint_text, 0xdddddd)])
+  tab = open_design(design)
+  for role in failing {
+    inspect(tab, :light, role)
+    expect tab.texts(css(".advice p"))
+      == ["A pin is in the way. Changing the one on “{design.title(surface)}” would help most."]
+    tab.click("Go to that pin")
+    expect tab.value(css("#inspector select")) == design.slug(surface)
+  }
+
+  wait(1s)
+  tab.click("Use #5a5a5a instead")
+  design.set_pin(:light, surface, Rgb(0x5a5a5a))
+  expect saved_design(tab) == design
+  expect tab.texts(css(".verdict")) == ["All 29 pairings pass", "All 29 pairings pass"]
+}
+
+test "several pins are blamed if freeing any one would leave the pairing failing" {
+  set_time_limit(120s)
+  tab = open_design(Design {
+    ..having([], [(:card, 0x777777), (:card_text, 0x888888)]),
+    target: 700,
+  })
+
+  inspect(tab, :light, :card_text)
+  expect tab.texts(css(".advice"))
+    == ["Several pins are in the way, and freeing just one of them won't help."]
+  inspect(tab, :light, :card)
+  wait(1s)
+  expect tab.is_visible("Use #959595 instead")
 }
