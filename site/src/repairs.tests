@@ -1,6 +1,7 @@
 import random
 import ./design { Design, Target }
-import ./roles { standard_roles }
+import ./designs { any_color, any_design }
+import ./roles { sits_on, standard_roles }
 
 fn pinning(pins: [(Role, u32)], target: Target = 450) -> Theme {
   var design = Design { target }
@@ -50,5 +51,73 @@ test "freeing the pin that's blamed for a role mends one of that role's pairings
     expect failures(theme).any(failure => {
       failure.involves(role) and pairings.measure(after, failure.role, failure.surface).passes()
     })
+  }
+}
+
+// Pins are drawn around a few surfaces, since it's those that share one that get in each other's
+// way.
+fn crowded_design(seed: u64) -> Design {
+  var rng = random.new(seed)
+  var design = Design { ..any_design(seed), pins: Map(), target: [300, 450, 700][rng.below(3)] }
+  bases = design.roles().flat_map(role => sits_on(role))
+  for _ in 0..=rng.below(3) {
+    surface = bases[rng.below(bases.size)]
+    design.set_pin(:light, surface, any_color(edit rng))
+    fitted = Theme(design, :light)
+    for role in design.roles().filter(role => sits_on(role).has(surface)) {
+      choices: List<Rgb?> = [
+        none,
+        none,
+        fitted.color(role),
+        fitted.color(role),
+        any_color(edit rng),
+      ]
+      design.set_pin(:light, role, choices[rng.below(choices.size)])
+    }
+  }
+
+  design
+}
+
+// This works the theme out afresh, so that it shares none of the advice's short cuts.
+fn failing_with(design: Design, role: Role, pin: Rgb?) -> List<(Role, Role)> {
+  var changed = copy design
+  changed.set_pin(:light, role, pin)
+  failures(Theme(changed, :light)).map(failure => (failure.role, failure.surface))
+}
+
+test "a role leads to a pin just when freeing one would mend a failure of its own" {
+  set_time_limit(120s)
+  design = crowded_design(u64(each(0..120)))
+  theme = Theme(design, :light)
+  failing = failures(theme).map(failure => (failure.role, failure.surface))
+  pins = design.roles().filter(role => theme.is_pinned(role))
+  left = Map.of(pins, pin => (pin, failing_with(design, pin, none)))
+
+  for role in design.roles().filter(role => cost_of(theme, role) == 0) {
+    own = failing.filter(pair => pair.0 == role or pair.1 == role)
+    menders = pins.filter(pin => own.any(pair => not left[pin].has(pair)))
+    lead = costliest_pin(theme, role)
+    expect if lead is some(pin) { menders.has(pin) } else { menders.is_empty() }
+  }
+}
+
+test "a pin is offered the nearest shade that beats the present and is no worse than Auto" {
+  set_time_limit(120s)
+  design = crowded_design(u64(each(0..12)))
+  theme = Theme(design, :light)
+  for pin in design.roles().filter(role => theme.is_pinned(role)) {
+    freed = failing_with(design, pin, none)
+    if failures(theme).all(failure => freed.has((failure.role, failure.surface))) { continue }
+
+    swatch = theme.swatch(pin)
+    shades = swatch.wish.ramp.shades
+    good = List.filled_by(shades.size, level => level).filter(level => {
+      count = failures_with(theme, pin, shades[level])
+      count < failures(theme).size and count <= freed.size
+    })
+
+    nearest = good.min_by(level => (level - swatch.level).abs())
+    expect better_pin(theme, pin) == nearest.map(level => shades[level])
   }
 }
