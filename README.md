@@ -8,7 +8,7 @@ gives 40 roles a color in a light and a dark theme, and dresses a sample applica
 - **Add surfaces of your own,** such as a banner or a tooltip, under the previews. Each brings four
   more roles.
 - **A pairing that fails** is flagged where it appears. The inspector leads to the pin that's in the
-  way, and offers the nearest shade that does as well as no pin.
+  way, and offers the nearest shade that helps, and does as well as no pin.
 - **Export** the named colors, with every checked pairing, as CSS, JSON or Markdown. The CSS and
   the Markdown can have their colors in hex or HSL.
 - The design is kept in your browser, **Copy link** shares it, and Ctrl+Z or ⌘Z undoes a change.
@@ -116,6 +116,11 @@ and Start over leaves it.
   brand's color. Pin it if it has to be.
 - Only the edges and the focus ring have two surfaces. If no shade suits both, they take the shade
   whose weakest pairing is strongest, even if that fails on both.
+- If freeing one pin would mend a failure of the selected role, the inspector leads to such a pin,
+  and to one that helps the whole theme if it can. It says "Several pins" only when there's none.
+- At that pin it offers the nearest shade that leaves fewer pairings failing than now, and no more
+  than Auto would, or says that there's none. If another pin is in that role's own way, it names
+  that one as well.
 - Start over and Clear pins don't ask first. Undo takes them back, until a reload or a change in
   another tab.
 - The design is one saved value, so if two tabs save within about 5 ms, one change may be lost.
@@ -232,7 +237,9 @@ and downloads are only tested.
 - The focused control stays in sight, and forced colors leave the swatches and sliders alone.
   (test/focus.py, test/forced_colors.py)
 - Ramps darken steadily and keep their hue, and colors and links read back as they were written.
-- The advice about pins, the controls, the tables, the ramp chart, and narrow windows.
+- The pin that's blamed and the shade that's offered agree with freeing each pin and trying each
+  shade.
+- The words of the advice, the controls, the tables, the ramp chart, and narrow windows.
 
 ## What's checked at run time
 

@@ -11,19 +11,19 @@ fn pinning(pins: [(Role, u32)], target: Target = 450) -> Theme {
 
 test "faint text is offered the lightest gray that passes" {
   theme = pinning([(:field, 0xffffff), (:placeholder, 0xaaaaaa)])
-  expect costliest_pin(theme, :field) == :placeholder
+  expect Suspects(theme).lead_for(:field) == :placeholder
   expect cost_of(theme, :placeholder) == 1 and cost_of(theme, :field) == 0
   expect better_pin(theme, :placeholder) == Rgb(0x767676)
 }
 
 test "a pinned surface is blamed for the free text that fails on it" {
   theme = pinning([(:card, 0x777777), (:sidebar, 0x000000)], target: 700)
-  expect costliest_pin(theme, :card_link) == :card and cost_of(theme, :card_link) == 0
+  expect Suspects(theme).lead_for(:card_link) == :card and cost_of(theme, :card_link) == 0
   expect failures_with(theme, :card, try better_pin(theme, :card)) == 0
 }
 
 test "no pin is blamed if nothing fails" {
-  expect costliest_pin(pinning([(:sidebar, 0x000000)]), :sidebar_text) is none
+  expect Suspects(pinning([(:sidebar, 0x000000)])).lead_for(:sidebar_text) is none
 }
 
 test "freeing the pin that's blamed for a role mends one of that role's pairings" (seed: u64) {
@@ -38,8 +38,9 @@ test "freeing the pin that's blamed for a role mends one of that role's pairings
   }
 
   theme = Theme(design, :light)
+  suspects = Suspects(theme)
   for role in failures(theme).flat_map(failure => [failure.role, failure.surface]) {
-    pin = costliest_pin(theme, role) else {
+    pin = suspects.costliest_pin(role) else {
       expect design.pins.size > 1
       continue
     }
@@ -94,11 +95,32 @@ test "a role leads to a pin just when freeing one would mend a failure of its ow
   pins = design.roles().filter(role => theme.is_pinned(role))
   left = Map.of(pins, pin => (pin, failing_with(design, pin, none)))
 
+  suspects = Suspects(theme)
+  var blamed = Set<Role>()
   for role in design.roles().filter(role => cost_of(theme, role) == 0) {
     own = failing.filter(pair => pair.0 == role or pair.1 == role)
     menders = pins.filter(pin => own.any(pair => not left[pin].has(pair)))
-    lead = costliest_pin(theme, role)
-    expect if lead is some(pin) { menders.has(pin) } else { menders.is_empty() }
+    pin = suspects.lead_for(role) else {
+      expect menders.is_empty()
+      continue
+    }
+
+    expect menders.has(pin)
+    blamed.add(pin)
+
+    // A pin that helps both the role and the theme comes before one that would fail others.
+    helpful = pins.filter(other => {
+      left[other].size < failing.size
+        and left[other].count(pair => pair.0 == role or pair.1 == role) < own.size
+    })
+
+    expect helpful.is_empty() or helpful.has(pin)
+  }
+
+  // Each pin that's led to has an offer to make, and no other gains one.
+  for role in design.roles().filter(role => cost_of(theme, role) == 0) {
+    expect suspects.is_blamed(role) == blamed.has(role)
+    expect not blamed.has(role) or is_in_the_way(theme, role)
   }
 }
 

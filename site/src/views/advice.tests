@@ -98,3 +98,30 @@ test "several pins are blamed if freeing any one would leave the pairing failing
   wait(1s)
   expect tab.is_visible("Use #959595 instead")
 }
+
+const dark_card: List<(Role, u32)> = [
+  (:card, 0x555555), (:card_text, 0xffffff), (:card_muted_text, 0xffffff),
+]
+
+test "a pin that's in the way says so if no shade would help" {
+  set_time_limit(120s)
+  tab = open_design(Design { ..having([], dark_card + [(:page, 0xaaaaaa)]), target: 700 })
+  inspect(tab, :light, :button_edge)
+  tab.click("Go to that pin")
+  wait(1s)
+  expect tab.texts(css(".advice p")) == [
+    "This pin is in the way, but Auto would fail other pairings. It stays unless you change it.",
+    "No shade of this color leaves fewer pairings failing.",
+  ]
+}
+
+test "a pin that's led to makes its offer, and still names a pin that's in its own way" {
+  set_time_limit(120s)
+  tab = open_design(having([], dark_card + [(:card_link, 0x333333)]))
+  inspect(tab, :light, :button_edge)
+  tab.click("Go to that pin")
+  wait(1s)
+  expect tab.texts(css(".advice button")) == ["Go to that pin", "Use #5a5a5a instead"]
+  tab.click("Go to that pin")
+  expect tab.value(css("#inspector select")) == "card_link"
+}
