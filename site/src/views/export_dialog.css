@@ -3,8 +3,6 @@
   max-width: none;
   /* Only the file can be selected, so that a copy has none of the dialog's own words. */
   user-select: none;
-  /* Otherwise only the hex colors that start with a digit would be highlighted. */
-  --code-number: currentColor;
 }
 
 .stack { display: grid; grid-template-columns: minmax(0, 1fr) }

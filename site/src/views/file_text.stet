@@ -1,7 +1,8 @@
 // A file's name and its numbered, colored lines, to read or to copy.
 import extra/highlight
 import extra/viewer_parts { Bar, CopyButton, Frame, Spans, Title }
-import extra/viewers/code
+import extra/viewers { Span }
+import extra/viewers/code { CodeLine }
 
 // Every line is drawn, so a selection is always of the file's own text. code_view draws only those
 // in sight, and can copy one of the others as "[… +1]".
@@ -13,11 +14,27 @@ pub view FileText(name: Str, text: Str) {
     <pre key={name} tabindex="0" role="group" aria-label={name} translate="no" dir="ltr">
       for line in @lines key line.number {
         <span class="line" data-line="{line.number}">
-          <Spans spans={code.spans(line.text, line.lexer, [])}/>"\n"
+          <Spans spans={spans_of(line)}/>"\n"
         </span>
       }
       // Without a place after the last newline, selecting all would leave that out.
       <span class="after"><br/></span>
     </pre>
   </Frame>
+}
+
+// Numbers are left plain, or only the hex colors that start with a digit would be highlighted.
+// Neighbors that then look alike are joined, which makes a long file much quicker to draw.
+fn spans_of(line: CodeLine) -> List<Span> {
+  var joined = List<Span>()
+  for found in code.spans(line.text, line.lexer, []) {
+    span = if found.style.color == :number { Span { text: found.text } } else { found }
+    if joined.last()?.style == span.style {
+      joined[joined.size - 1].text += span.text
+    } else {
+      joined.push(span)
+    }
+  }
+
+  joined
 }
