@@ -1,4 +1,4 @@
-import test_tabs { css, in_row, open_tab, role }
+import test_tabs { BrowserTab, css, in_row, open_tab, role, wait }
 import ../rgb { Rgb }
 import ./helpers { pin, styled }
 
@@ -58,4 +58,46 @@ test "no color's name is cut off" {
   tab.resize(1024, 4000)
   tab.click(role(:tab, "Colors"))
   expect not tab.overflows_horizontally(css("td:has(.code):not(:has(button))"))
+}
+
+fn open_table(tab: BrowserTab, name: Str) {
+  tab.resize(1280, 4000)
+  tab.click(role(:tab, name))
+}
+
+fn rows_of(tab: BrowserTab) -> List<Text> { tab.texts(css("tr:has(td button.plain)")) }
+
+fn rows_found(tab: BrowserTab, search: Str) -> List<Text> {
+  tab.type("Search", search)
+  wait(1s)
+  rows_of(tab)
+}
+
+test "a color is found by its hex or its shade, for as long as the theme has it" {
+  set_time_limit(120s)
+  tab = open_tab("/")
+  open_table(tab, "Colors")
+  expect rows_found(tab, "Brand 565").any(row => row.starts_with("button "))
+  for search in ["#9595ff", "5B4BD6", "#5b4bd6"] {
+    expect rows_found(tab, search).map(row => "{row.cut(' ').0}") == ["button", "button-edge"]
+  }
+
+  tab.click("Pine")
+  expect rows_of(tab).is_empty()
+}
+
+test "a pairing is found by its ratios as they're shown, and they still sort as numbers" {
+  set_time_limit(120s)
+  tab = open_tab("/")
+  open_table(tab, "Pairings")
+  expect rows_found(tab, "5.14") == ["Aa Muted text on page Light 5.14 4.5 Passes"]
+  needing = rows_found(tab, "4.5")
+  expect needing.size == 44 and needing.all(row => row.ends_with(" 4.5 Passes"))
+  expect rows_found(tab, "514").is_empty() and rows_found(tab, "450").is_empty()
+
+  expect rows_found(tab, "").size == 58
+  tab.click("Contrast")
+  ratios = tab.texts(css("td:nth-child(3)")).filter_map(text => text.to_float())
+  expect ratios.size == 58 and ratios[0] == 3.01 and ratios[57] == 17.56
+  expect every at in 1..58 { ratios[at - 1] <= ratios[at] }
 }
