@@ -1,6 +1,8 @@
+import random
 import test_tabs { BrowserTab, css, in_row, open_tab, role, wait }
+import ../designs { banner, having }
 import ../rgb { Rgb }
-import ./helpers { pin, styled }
+import ./helpers { open_design, pin, styled }
 
 with test_tabs
 
@@ -100,4 +102,26 @@ test "a pairing is found by its ratios as they're shown, and they still sort as 
   ratios = tab.texts(css("td:nth-child(3)")).filter_map(text => text.to_float())
   expect ratios.size == 58 and ratios[0] == 3.01 and ratios[57] == 17.56
   expect every at in 1..58 { ratios[at - 1] <= ratios[at] }
+}
+
+test "a search finds just the rows that show it, in a table or in a phone's cards" {
+  set_time_limit(120s)
+  (name, width) = each(("Colors", 1280), ("Colors", 360), ("Pairings", 1280))
+  tab = open_design(having([banner], [(:link, 0x0645ad), (:text, 0xcccccc)]))
+  open_table(tab, name)
+  tab.resize(width, 10_000)
+  rows = rows_of(tab)
+  expect rows.size == if name == "Colors" { 44 } else { 64 }
+
+  // These are how a row's role, group and ratios are kept, and then each word of two rows.
+  var searches = Set.of<Text>(["_", "buttons", "300", "4.50"])
+  var rng = random.new(1)
+  for row in [rows[0], rows[rng.below(rows.size)]] {
+    for word in row.words() { searches.add(word.upper_ascii()) }
+  }
+
+  for search in searches {
+    showing = rows.filter(row => row.lower_ascii().contains(search.lower_ascii()))
+    expect (search, rows_found(tab, search)) == (search, showing)
+  }
 }
