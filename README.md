@@ -121,6 +121,8 @@ and Start over leaves it.
 - At that pin it offers the nearest shade that leaves fewer pairings failing than now, and no more
   than Auto would, or says that there's none. If another pin is in that role's own way, it names
   that one as well.
+- A table's search goes by the text that a row shows, in either letter case, and by nothing hidden.
+  A row has to show each word of the search, whole or as part of a longer one.
 - Start over and Clear pins don't ask first. Undo takes them back, until a reload or a change in
   another tab.
 - The design is one saved value, so if two tabs save within about 5 ms, one change may be lost.
@@ -239,6 +241,7 @@ and downloads are only tested.
 - Ramps darken steadily and keep their hue, and colors and links read back as they were written.
 - The pin that's blamed and the shade that's offered agree with freeing each pin and trying each
   shade.
+- A search of either table finds just the rows that show it.
 - The words of the advice, the controls, the tables, the ramp chart, and narrow windows.
 
 ## What's checked at run time

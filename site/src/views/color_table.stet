@@ -8,19 +8,26 @@ import ../selection
 import ../studio
 import ../theme { Theme }
 
-data ColorRow { role: Role, name: Text, group: Text }
+// `light` and `dark` are what those cells show, for the search.
+data ColorRow { role: Role, name: Text, group: Text, light: Text, dark: Text }
 pub ColorRow is fields.Fields
 
 pub view ColorTable() {
   live rows = studio.current.roles().map(role => {
-    ColorRow { role, name: studio.current.token(role), group: role.group.title }
+    ColorRow {
+      role,
+      name: studio.current.token(role),
+      group: role.group.title,
+      light: cell_text(studio.light, role),
+      dark: cell_text(studio.dark, role),
+    }
   })
 
   live columns = [
     data_table.column("name", "Name", width: 225, cell_class: "wrap"),
-    data_table.column("group", "Group", filter: true, width: 110, cell_class: "wide-only"),
-    data_table.column("light", "Light", has_data: false),
-    data_table.column("dark", "Dark", has_data: false),
+    data_table.column("group", "Group", filter: true, width: 110, cell_class: "card-top"),
+    data_table.column("light", "Light", sortable: false),
+    data_table.column("dark", "Dark", sortable: false),
   ]
   live table = data_table.table(@rows, row => row.name, @columns, is_paged: false)
 
@@ -35,6 +42,10 @@ pub view ColorTable() {
       }
     }
   </data_table.Table>
+}
+
+fn cell_text(theme: Theme, role: Role) -> Text {
+  "{theme.color(role).hex()} {origins.origin(theme, role)}"
 }
 
 view ColorCell(theme: Theme, role: Role) {

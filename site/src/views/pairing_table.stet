@@ -7,8 +7,9 @@ import ../pairings { Pairing }
 import ../roles { Role }
 import ../selection
 import ../studio
-import ./specimen { Specimen }
+import ./specimen { Specimen, sample_text }
 
+// The table sorts by `ratio` and `needed`, and searches the texts that are shown for them.
 data PairingRow {
   mode: Mode,
   role: Role,
@@ -16,6 +17,9 @@ data PairingRow {
   title: Text,
   ratio: Int,
   needed: Int,
+  ratio_text: Text,
+  needed_text: Text,
+  sample: Text,
   verdict: Text,
 }
 
@@ -29,6 +33,9 @@ fn row_for(design: Design, pairing: Pairing) -> PairingRow {
     title: pairing.title(design),
     ratio: pairing.ratio(),
     needed: pairing.needed,
+    ratio_text: contrast.measured_text(pairing.ratio()),
+    needed_text: contrast.target_text(pairing.needed),
+    sample: sample_text(pairing) else "",
     verdict: if pairing.passes() { "Passes" } else { "Fails" },
   }
 }
@@ -38,10 +45,10 @@ pub view PairingTable() {
     pairing => row_for(studio.current, pairing)
   )
   live columns = [
-    data_table.column("title", "Pairing"),
+    data_table.column("title", "Pairing", also_shows: ["sample", "ratio_text", "needed_text"]),
     data_table.column("mode", "Theme", filter: true, width: 90),
-    data_table.column("ratio", "Contrast", width: 110),
-    data_table.column("needed", "Needs", width: 90),
+    data_table.column("ratio", "Contrast", width: 110, searchable: false),
+    data_table.column("needed", "Needs", width: 90, searchable: false),
     data_table.column("verdict", "Result", filter: true, width: 130, cell_class: "card-top"),
   ]
   live table = data_table.table(
@@ -67,8 +74,8 @@ view PairingCell(row: PairingRow, field: Text) {
       <Specimen pairing={pairing}/>" {row.title}"
     </button>
     "mode" => "{row.mode.title}"
-    "ratio" => "{contrast.measured_text(pairing.ratio())}"
-    "needed" => "{contrast.target_text(pairing.needed)}"
+    "ratio" => "{row.ratio_text}"
+    "needed" => "{row.needed_text}"
     else => <span
       class="badge"
       class.success={pairing.passes()}

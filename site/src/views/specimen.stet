@@ -3,6 +3,10 @@ import icons { Icon }
 import ../contrast
 import ../pairings { Pairing }
 
+pub fn sample_text(pairing: Pairing) -> Text? {
+  if pairing.role.kind == :text { "Aa" } else { none }
+}
+
 pub view Specimen(pairing: Pairing) {
   <span
     class="specimen"
@@ -10,7 +14,7 @@ pub view Specimen(pairing: Pairing) {
     style.color="{pairing.color.css()}"
     style.background-color="{pairing.background.css()}"
   >
-    if pairing.role.kind == :text { "Aa" } else { <Icon name={icons.square}/> }
+    if sample_text(pairing) is some(text) { "{text}" } else { <Icon name={icons.square}/> }
   </span>
 }
 
