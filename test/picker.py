@@ -6,7 +6,7 @@ import random
 from dataclasses import replace
 
 from support.chromium import launch, wait_until
-from support.theme_maker import Design, click, open_design, reload, serve_site
+from support.theme_maker import Design, click, link_of, open_design, reload, serve_site, type_in
 
 ROLE_PICKER, BRAND_PICKER = "#inspector [type=color]", ".choices [type=color]"
 ARROWS = ["ArrowDown", "ArrowUp", "ArrowLeft", "ArrowRight"]
@@ -74,13 +74,6 @@ def expect_shown(tab, color, pinning, can_undo):
     assert shown(tab) == [color, pinning, can_undo], f"{shown(tab)} isn't {[color, pinning, can_undo]}"
 
 
-def link_of(tab):
-    tab.run("window.link = null; navigator.clipboard.writeText = async text => { window.link = text }")
-    click(tab, "Copy link")
-    tab.wait_for("window.link")
-    return tab.run("new URL(link).hash")
-
-
 def darken_button_text(tab, closing_key):
     select(tab, "button_text")
     picker = Picker(tab)
@@ -111,9 +104,7 @@ def enter_pins_a_role(tab):
 def escape_leaves_a_pin(tab):
     select(tab, "link")
     automatic, *_ = shown(tab)
-    tab.run("{ const field = document.querySelector('#inspector .code'); field.focus(); field.select() }")
-    tab.call("Input.insertText", text="#0645ad")
-    tab.press("Enter")
+    type_in(tab, "#inspector .code", "#0645ad")
     picker = Picker(tab)
     picker.move("ArrowDown")
     picker.close("Escape")

@@ -84,6 +84,20 @@ def click(tab, label):
     tab.run(f"{button}.click()")
 
 
+def type_in(tab, selector, text):
+    """Replaces what's in a field, and presses Enter."""
+    tab.run(f"{{ const field = document.querySelector({selector!r}); field.focus(); field.select() }}")
+    tab.call("Input.insertText", text=text)
+    tab.press("Enter")
+
+
+def link_of(tab):
+    tab.run("window.link = null; navigator.clipboard.writeText = async text => { window.link = text }")
+    click(tab, "Copy link")
+    tab.wait_for("window.link")
+    return tab.run("new URL(link).hash")
+
+
 def download(tab, format_title, file_name):
     with tempfile.TemporaryDirectory() as folder:
         tab.download_to(folder)

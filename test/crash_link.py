@@ -1,0 +1,53 @@
+#!/usr/bin/env python3
+"""Opens a link first thing after a crash, and expects to be asked before it replaces the work."""
+
+import shutil
+import tempfile
+import time
+
+from support.chromium import launch
+from support.theme_maker import Design, click, link_of, reload, serve_site, type_in
+
+SHARED = Design(brand="#c2256b", warmth=-50, target=700, pins={("dark", "card"): "#203040"})
+
+
+def work_and_crash(address, profile):
+    """Returns a link to the work. Only the default design has reached localStorage's own file."""
+    with launch(profile) as browser:
+        tab = browser.open_tab()
+        tab.resize(1400, 900)
+        tab.call("Page.navigate", url=address)
+        for label in ["Sky", "Start over"]:
+            click(tab, label)
+
+        # Chromium puts localStorage on disk after five seconds, and then only once a minute.
+        time.sleep(7)
+        click(tab, "Pine")
+        type_in(tab, "#inspector .code", "#003366")
+        type_in(tab, "form input", "banner")
+        work = link_of(tab)
+        assert all(part in work for part in ["brand=0f766e", "light.sidebar=003366", "=banner."]), work
+        time.sleep(10)
+        browser.kill()
+    return work
+
+
+def main():
+    with serve_site() as address, tempfile.TemporaryDirectory(ignore_cleanup_errors=True) as folder:
+        work = work_and_crash(address, f"{folder}/crashed")
+        for answer, expected in [("Keep mine", work), ("Open it", SHARED.link())]:
+            profile = shutil.copytree(f"{folder}/crashed", f"{folder}/{answer}", symlinks=True)
+            with launch(profile) as browser:
+                tab = browser.open_tab()
+                tab.call("Page.navigate", url=address + SHARED.link())
+                tab.wait_for("document.querySelector('dialog[open]')?.textContent.includes('Open the shared design?')")
+                click(tab, answer)
+                tab.wait_for("!location.hash")
+                assert link_of(tab) == expected, f"{answer} gave {link_of(tab)}"
+                reload(tab)
+                assert link_of(tab) == expected, f"{answer} and a reload gave {link_of(tab)}"
+
+    print("After a crash, a link asked before it replaced the work.")
+
+
+main()
