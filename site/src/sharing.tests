@@ -1,5 +1,5 @@
 import json
-import test_tabs { BrowserTab, open_tab }
+import test_tabs { BrowserTab, open_tab, wait }
 import ./design { Mode }
 import ./rgb { Rgb }
 import ./roles { Role }
@@ -111,4 +111,56 @@ test "a link asks about saved work that an unsaved change hides" {
   tab.visit("/#{shared_link}")
   tab.click("Keep mine")
   expect saved_by(tab) == other_work
+}
+
+// A crash leaves an earlier save in place. The latest is put back some time after the page opens.
+test "whenever a crash's work comes back, a link opens or asks, and the answer holds" {
+  set_time_limit(120s)
+  linked = try links.read(shared_link)
+  (earlier, latest, answer) = each<(Design?, Design, Text)>(
+    (none, other_work, "Open it"),
+    (Design {}, other_work, "Keep mine"),
+    (linked, other_work, "Keep mine"),
+    (Design { target: 700 }, other_work, "Open it"),
+    (linked, Design {}, ""),
+    (none, linked, ""),
+  )
+
+  crashed = open_tab("/")
+  crashed.store(:unsent, "design", earlier.map(design => json.encode(design)))
+  crashed.close()
+  tab = open_tab("/#{shared_link}")
+  wait(1m)
+  tab.store(:unsent, "design", json.encode(latest))
+  expect tab.is_visible("Open the shared design?") == not answer.is_empty()
+  if not answer.is_empty() {
+    expect saved_by(tab) == latest
+    tab.click(answer)
+  }
+
+  expected = if answer == "Keep mine" { latest } else { linked }
+  expect saved_by(tab) == expected and tab.address() == "/"
+  expect tab.is_visible("Clear pins ({expected.pins.size})")
+}
+
+test "a link asks even if a crash's work comes back over a change to it" {
+  set_time_limit(120s)
+  tab = open_tab("/#{shared_link}")
+  tab.click("Pine")
+  tab.store(:unsent, "design", json.encode(other_work))
+  tab.click("Open it")
+  expect saved_by(tab) == try links.read(shared_link)
+}
+
+test "a link that has opened doesn't come back when another tab changes its design" {
+  set_time_limit(120s)
+  first = open_tab("/#{shared_link}")
+  second = open_tab("/")
+  for label in ["Pine", "Start over"] {
+    second.click(label)
+    expect not first.is_visible("Open the shared design?") and first.address() == "/"
+    expect first.value("Brand color") == second.value("Brand color")
+  }
+
+  expect saved_by(first) == Design {}
 }
