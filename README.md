@@ -34,6 +34,7 @@ only in Chromium.
 6. A role is pinned only when you choose a color for it or press Pin.
 7. Any text that you copy from an export is that file's own text. Nothing else in the dialog can be
    selected.
+8. A link that isn't damaged either opens or asks, and your saved work goes only if you agree.
 
 Each text role sits on one surface, and pinning a table header, a selected row or a pill changes
 only the text that's on it. These roles follow another's pin, in the same theme:
@@ -132,6 +133,9 @@ and Start over leaves it.
   another tab's. Where both changed the same pin or choice, the later save wins.
 - A link asks before it replaces any work, even work that another tab saved and this one missed. It
   opens with all of its own pins and no others, as does a design that an earlier release saved.
+- After a crash, your work comes back a moment after the page opens. If a link has opened by then,
+  the page shows your work and asks about the link. It tells that from another tab's change by a
+  stamp that each save leaves, so a tab of an earlier release can make it ask once without need.
 - If the saved design is wiped or damaged, an open tab keeps its own, and saves it at its next
   change.
 - A design that was saved before the page used Stet's `:unsent` area is opened until there's a newer
@@ -235,7 +239,8 @@ and downloads are only tested.
 - Pins outlast a second tab and a tab that missed a save, unless two save at once. An open tab
   keeps them if storage is full, wiped or damaged.
 - Sessions that mix failed saves with another tab's, heard or missed, agree with a plain model.
-- The design outlasts a browser that's killed. (test/crash.py)
+- The design outlasts a browser that's killed, and a link that's opened first asks about it.
+  (test/crash.py, test/crash_link.py)
 - The focused control stays in sight, and forced colors leave the swatches and sliders alone.
   (test/focus.py, test/forced_colors.py)
 - Ramps darken steadily and keep their hue, and colors and links read back as they were written.

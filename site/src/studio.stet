@@ -25,6 +25,15 @@ pub var last_saved = design_in(saved_area) else design_in(:local) else Design {}
 // The same design, with any of this tab's changes that couldn't be saved.
 var last_merged = @last_saved
 
+// Each save first leaves a new stamp in :local, which isn't put back after a crash. So a design
+// that turns up under the stamp that this tab knows came from before a crash, and not from another
+// tab.
+const stamp_key = "last-save"
+var stamp = Storage.get(:local, stamp_key)
+
+// True once the browser has put back a design that a crash had taken.
+pub var has_recovered = false
+
 live saved = storage.slot(saved_key, @last_saved, area: saved_area)
 live other_tabs = storage.watch(saved_key, on.outside_change: follow_other_tab())
 
@@ -52,13 +61,18 @@ task save {
 
   if @current == @last_merged { return }
   catch_up()
+  new_stamp = page.uuid()
+  if Storage.set(:local, stamp_key, new_stamp) { @stamp = new_stamp }
   @saved.set(@current)
   if not @saved.has_failed { @last_saved = @current }
 }
 
-// Unsaved changes wait for this tab's next save. Otherwise one would be taken for saved as soon as
-// the other tab's slider went past its value.
 fn follow_other_tab() {
+  is_new = design_in(saved_area) is some(newest) and newest != @last_saved
+  if is_new and Storage.get(:local, stamp_key) == @stamp { @has_recovered = true }
+
+  // Unsaved changes wait for this tab's next save. Otherwise one would be taken for saved as soon
+  // as the other tab's slider went past its value.
   if not @saved.has_failed { catch_up() }
 }
 
