@@ -145,6 +145,11 @@ and Start over leaves it.
 - A release from before your own surfaces takes a link that has one for damaged. After a rollback
   to it, a saved design opens without its surfaces, or counts as damaged if one has a pin.
 
+### Limits
+
+- A browser that darkens every page repaints the previews, so only the numbers and exports hold.
+- A swipe that begins on a slider can move it, which Undo takes back.
+
 ## What's proved
 
 These hold for every brand color, warmth, target, list of your own surfaces and set of pins. They
