@@ -119,6 +119,7 @@ and Start over leaves it.
   whose weakest pairing is strongest, even if that fails on both.
 - If freeing one pin would mend a failure of the selected role, the inspector leads to such a pin,
   and to one that helps the whole theme if it can. It says "Several pins" only when there's none.
+  If the role's own pin makes more pairings fail than Auto would, the advice is about that pin.
 - At that pin it offers the nearest shade that leaves fewer pairings failing than now, and no more
   than Auto would, or says that there's none. If another pin is in that role's own way, it names
   that one as well.
