@@ -49,7 +49,7 @@ pub view ExportDialog(on.close) {
           "{@failing.with_noun("pairing fails", "pairings fail")}, and the file says so."
         </p>
       }
-      <FileText name={@format.file_name} text={@text}/>
+      <FileText format={@format} text={@text}/>
     </div>
   </dialog.Dialog>
 }

@@ -1,17 +1,24 @@
 // A file's name and its numbered, colored lines, to read or to copy.
-import extra/highlight
 import extra/viewer_parts { Bar, CopyButton, Frame, Spans, Title }
 import extra/viewers { Span }
 import extra/viewers/code { CodeLine }
+import ../exports { Format }
 
 // Every line is drawn, so a selection is always of the file's own text. code_view draws only those
 // in sight, and can copy one of the others as "[… +1]".
-pub view FileText(name: Str, text: Str) {
-  live lines = code.lines(text, highlight.language_from_path(name))
+pub view FileText(format: Format, text: Str) {
+  live name = format.file_name
+  live lines = code.lines(text, match format {
+    :css => :css
+    :json => :json
+    :markdown => none
+  })
 
   <Frame>
-    <Bar><Title text={name}/><CopyButton text={() => text} label="Copy code" is_short={true}/></Bar>
-    <pre key={name} tabindex="0" role="group" aria-label={name} translate="no" dir="ltr">
+    <Bar>
+      <Title text={@name}/><CopyButton text={() => text} label="Copy code" is_short={true}/>
+    </Bar>
+    <pre key={format} tabindex="0" role="group" aria-label={@name} translate="no" dir="ltr">
       for line in @lines key line.number {
         <span class="line" data-line="{line.number}">
           <Spans spans={spans_of(line)}/>"\n"
