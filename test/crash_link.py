@@ -5,18 +5,23 @@ import shutil
 import tempfile
 import time
 
-from support.chromium import launch
+from support.chromium import launch, wait_until
 from support.theme_maker import Design, click, link_of, reload, serve_site, type_in
 
 SHARED = Design(brand="#c2256b", warmth=-50, target=700, pins={("dark", "card"): "#203040"})
 
 
+def visit(browser, address):
+    tab = browser.open_tab()
+    tab.resize(1400, 900)
+    tab.call("Page.navigate", url=address)
+    return tab
+
+
 def work_and_crash(address, profile):
     """Returns a link to the work. Only the default design has reached localStorage's own file."""
     with launch(profile) as browser:
-        tab = browser.open_tab()
-        tab.resize(1400, 900)
-        tab.call("Page.navigate", url=address)
+        tab = visit(browser, address)
         for label in ["Sky", "Start over"]:
             click(tab, label)
 
@@ -32,14 +37,31 @@ def work_and_crash(address, profile):
     return work
 
 
+def opens_over_no_work(address, profile):
+    """The crash leaves the link's own design in place, and then the default comes back."""
+    with launch(profile) as browser:
+        tab = visit(browser, address + SHARED.link())
+        tab.wait_for("document.querySelector('.preview') && !location.hash")
+        time.sleep(7)
+        click(tab, "Start over")
+        time.sleep(3)
+        browser.kill()
+
+    with launch(profile) as browser:
+        tab = visit(browser, address + SHARED.link())
+        tab.wait_for("document.querySelector('.preview') && !location.hash")
+        time.sleep(3)
+        wait_until(lambda: link_of(tab) == SHARED.link(), "the link's design")
+
+
 def main():
     with serve_site() as address, tempfile.TemporaryDirectory(ignore_cleanup_errors=True) as folder:
+        opens_over_no_work(address, f"{folder}/emptied")
         work = work_and_crash(address, f"{folder}/crashed")
         for answer, expected in [("Keep mine", work), ("Open it", SHARED.link())]:
             profile = shutil.copytree(f"{folder}/crashed", f"{folder}/{answer}", symlinks=True)
             with launch(profile) as browser:
-                tab = browser.open_tab()
-                tab.call("Page.navigate", url=address + SHARED.link())
+                tab = visit(browser, address + SHARED.link())
                 tab.wait_for("document.querySelector('dialog[open]')?.textContent.includes('Open the shared design?')")
                 click(tab, answer)
                 tab.wait_for("!location.hash")

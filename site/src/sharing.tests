@@ -113,7 +113,13 @@ test "a link asks about saved work that an unsaved change hides" {
   expect saved_by(tab) == other_work
 }
 
-// A crash leaves an earlier save in place. The latest is put back some time after the page opens.
+// Puts back a save from before a crash, as Stet does some time after the page opens.
+// test/crash_link.py has the real thing.
+fn put_back(tab: BrowserTab, latest: Design) {
+  tab.store(:unsent, "last-save", "before the crash")
+  tab.store(:unsent, "design", json.encode(latest))
+}
+
 test "whenever a crash's work comes back, a link opens or asks, and the answer holds" {
   set_time_limit(120s)
   linked = try links.read(shared_link)
@@ -131,7 +137,7 @@ test "whenever a crash's work comes back, a link opens or asks, and the answer h
   crashed.close()
   tab = open_tab("/#{shared_link}")
   wait(1m)
-  tab.store(:unsent, "design", json.encode(latest))
+  put_back(tab, latest)
   expect tab.is_visible("Open the shared design?") == not answer.is_empty()
   if not answer.is_empty() {
     expect saved_by(tab) == latest
@@ -143,11 +149,16 @@ test "whenever a crash's work comes back, a link opens or asks, and the answer h
   expect tab.is_visible("Clear pins ({expected.pins.size})")
 }
 
-test "a link asks even if a crash's work comes back over a change to it" {
+test "a link asks even if work comes back over a change to it, or from an earlier release" {
   set_time_limit(120s)
   tab = open_tab("/#{shared_link}")
-  tab.click("Pine")
-  tab.store(:unsent, "design", json.encode(other_work))
+  if each("changed", "earlier release") == "changed" {
+    tab.click("Pine")
+    put_back(tab, other_work)
+  } else {
+    tab.store(:unsent, "design", json.encode(other_work))
+  }
+
   tab.click("Open it")
   expect saved_by(tab) == try links.read(shared_link)
 }
@@ -163,4 +174,6 @@ test "a link that has opened doesn't come back when another tab changes its desi
   }
 
   expect saved_by(first) == Design {}
+  second.visit("/#warmth=0&target=700&brand=aa0000")
+  expect not first.is_visible("Open the shared design?") and first.value("Brand color") == "#aa0000"
 }

@@ -25,11 +25,11 @@ pub var last_saved = design_in(saved_area) else design_in(:local) else Design {}
 // The same design, with any of this tab's changes that couldn't be saved.
 var last_merged = @last_saved
 
-// Each save first leaves a new stamp in :local, which isn't put back after a crash. So a design
-// that turns up under the stamp that this tab knows came from before a crash, and not from another
-// tab.
+// Each save first leaves a new stamp, both beside the design and in :local. What's put back after a
+// crash brings its own stamp with it, but leaves the one in :local.
 const stamp_key = "last-save"
 var stamp = Storage.get(:local, stamp_key)
+var save_count = 0
 
 // True once the browser has put back a design that a crash had taken.
 pub var has_recovered = false
@@ -61,19 +61,36 @@ task save {
 
   if @current == @last_merged { return }
   catch_up()
-  new_stamp = page.uuid()
-  if Storage.set(:local, stamp_key, new_stamp) { @stamp = new_stamp }
+  leave_stamp()
   @saved.set(@current)
   if not @saved.has_failed { @last_saved = @current }
 }
 
-fn follow_other_tab() {
-  is_new = design_in(saved_area) is some(newest) and newest != @last_saved
-  if is_new and Storage.get(:local, stamp_key) == @stamp { @has_recovered = true }
+fn leave_stamp() {
+  @save_count += 1
+  new_stamp = page.uuid()
+  if Storage.set(:local, stamp_key, new_stamp) and Storage.set(saved_area, stamp_key, new_stamp) {
+    @stamp = new_stamp
+  }
+}
 
-  // Unsaved changes wait for this tab's next save. Otherwise one would be taken for saved as soon
-  // as the other tab's slider went past its value.
-  if not @saved.has_failed { catch_up() }
+// Unsaved changes wait for this tab's next save. Otherwise one would be taken for saved as soon as
+// the other tab's slider went past its value.
+fn follow_other_tab() {
+  if @saved.has_failed { return }
+  if is_put_back() { @has_recovered = true }
+  catch_up()
+}
+
+// Whether what's saved has just come back from before a crash, and isn't another tab's change.
+fn is_put_back() -> Bool {
+  newest = design_in(saved_area) else return false
+  if newest == @last_saved or Storage.get(:local, stamp_key) != @stamp { return false }
+  if Storage.get(saved_area, stamp_key) != @stamp { return true }
+
+  // Earlier releases leave no stamp, so their saves could be either. One counts if this tab has
+  // saved no more than a link, and if it has work in it, so that the link asks first.
+  @save_count <= 1 and newest != Design {}
 }
 
 // Shows the newest saved design, with this tab's unsaved changes on top. It reads storage afresh,
