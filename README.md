@@ -137,8 +137,8 @@ and Start over leaves it.
 - After a crash, your work comes back a moment after the page opens. If a link has opened by then,
   the page shows your work and asks about the link. It tells that from another tab's change by a
   stamp that each save leaves. Earlier releases leave none, so a design of theirs counts only if it
-  has any work and you haven't yet changed the link's, and an open tab of theirs can make it ask once
-  without need.
+  has any work and you haven't yet changed the link's, and an open tab of theirs can make it ask
+  once without need.
 - If the saved design is wiped or damaged, an open tab keeps its own, and saves it at its next
   change.
 - A design that was saved before the page used Stet's `:unsent` area is opened until there's a newer
