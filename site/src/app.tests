@@ -4,6 +4,34 @@ import ./views/helpers { is_drawn, pin }
 
 with test_tabs
 
+// This is the README's example.
+test "a blue brand with a navy sidebar passes, and is exported and shared" {
+  set_time_limit(120s)
+  tab = open_tab("/")
+  tab.type("Brand color", "#0052cc")
+  tab.press("enter")
+  pin(tab, :light, :sidebar, "#172b4d")
+  expect tab.texts(css(".verdict")) == ["All 29 pairings pass", "All 29 pairings pass"]
+  expect tab.texts(css(".neighbor")) == ["Aa Sidebar text 6.75 passes"]
+  tab.click("Copy link")
+  expect (try tab.copied()).ends_with("#light.sidebar=172b4d&warmth=20&target=450&brand=0052cc")
+
+  for label in ["Export", "Download"] { tab.click(label) }
+  blocks = (try tab.downloads().last()).text().split_text(":root").list()
+  [_, light, dark, dark_device] = blocks else panic("there aren't three blocks")
+  for line in [
+    "--sidebar: #172b4d; /* pinned */",
+    "--sidebar-text: #b6b3af;",
+    "--button: #0052cc;",
+  ] {
+    expect light.contains(line)
+  }
+
+  for line in ["--sidebar: #0e0d0c;", "--button: #6ca2ff;"] {
+    expect dark.contains(line) and dark_device.contains(line)
+  }
+}
+
 test "on a phone, the inspector opens clear of the part that was tapped" {
   tab = open_tab("/")
   tab.resize(390, 800)

@@ -32,8 +32,16 @@ test "a link asks before it replaces someone's work" {
   expect tab.value("Brand color") == brand and tab.address() == "/"
 }
 
+test "of a link's two pins for one role, the later is kept" {
+  tab = open_tab("/#light.link=0645ad&light.link=AA0000&warmth=20&target=450&brand=5b4bd6")
+  expect tab.is_visible("Clear pins (1)") and is_drawn(tab, :light, :link, Rgb(0xaa0000))
+}
+
 test "a damaged link says so" {
-  tab = open_tab("/#warmth=0&target=700&brand=aa0")
+  cut_short = "warmth=0&target=700&brand=aa0"
+  surface_after_pin =
+    "light.link=0645ad&own.1=banner.page.brand.soft&warmth=20&target=450&brand=5b4bd6"
+  tab = open_tab("/#{each(cut_short, surface_after_pin)}")
   expect tab.is_visible("That link is damaged, so nothing was changed.")
   expect shows_design(tab, Design {})
 }

@@ -125,3 +125,34 @@ test "a pin that's led to makes its offer, and still names a pin that's in its o
   tab.click("Go to that pin")
   expect tab.value(css("#inspector select")) == "card_link"
 }
+
+test "two costly pins are each led to and mended, and Undo takes back just the last" {
+  set_time_limit(120s)
+  pins: List<(Role, u32)> = [(:page, 0xffffff), (:text, 0xffff00), (:button, 0xff0000)]
+  tab = open_design(Design { ..having([], pins), target: 700 })
+  tab.click("Export")
+  expect tab.is_visible("2 pairings fail, and the file says so.")
+  tab.click("Close export")
+
+  for (role, failure, led_to) in [
+    (Role.page, "Aa Text 1.07 fails", "text"),
+    (Role.button_text, "Aa Button 5.25 fails", "button"),
+  ] {
+    inspect(tab, :light, role)
+    expect tab.texts(css(".neighbor:has(.danger)")) == [failure]
+    tab.click("Go to that pin")
+    expect tab.value(css("#inspector select")) == led_to
+    expect tab.texts(css(".advice p"))
+      == ["This pin makes 1 pairing fail. It stays unless you change it."]
+  }
+
+  for (role, shade) in [(Role.button, "#ff614f"), (Role.text, "#5c5c00")] {
+    inspect(tab, :light, role)
+    wait(1s)
+    tab.click("Use {shade} instead")
+  }
+
+  expect tab.texts(css(".verdict")) == ["All 29 pairings pass", "All 29 pairings pass"]
+  tab.click("Undo")
+  expect saved_design(tab).pins == having([], pins + [(:button, 0xff614f)]).pins
+}

@@ -117,3 +117,14 @@ test "the brand's shades follow the brand" {
   tab.click("Pin to brand 500")
   expect is_drawn(tab, :light, :sidebar, Rgb(0x3276cc))
 }
+
+test "a border that's lost on its card isn't checked, and has no advice" {
+  tab = open_tab("/")
+  off_the_ramps = "Pins, and the roles that take their shades from them, aren't on these ramps."
+  expect not tab.is_visible(off_the_ramps)
+  for role in [Role.card, :border] { pin(tab, :light, role, "#ffffff") }
+  expect tab.texts(css(".verdict")) == ["All 29 pairings pass", "All 29 pairings pass"]
+  expect tab.count(css(".flag, .advice")) == 0
+  expect tab.is_visible("This only separates things, so it isn't checked.")
+  expect tab.is_visible(off_the_ramps)
+}

@@ -125,3 +125,18 @@ test "a search finds just the rows that show it, in a table or in a phone's card
     expect (search, rows_found(tab, search)) == (search, showing)
   }
 }
+
+test "a search finds the rows that show all of its words, in any order" {
+  set_time_limit(120s)
+  tab = open_design(having([], [(:page, 0xffffff), (:text, 0xcccccc)]))
+  open_table(tab, "Pairings")
+  expect rows_found(tab, "fails") == ["Aa Text on page Light 1.60 4.5 Fails"]
+  for search in ["dark placeholder", "placeholder dark"] {
+    found = rows_found(tab, search)
+    expect found.size == 1 and found[0].starts_with("Aa Placeholder on field Dark ")
+  }
+
+  open_table(tab, "Colors")
+  expect rows_found(tab, "pinned text").map(row => "{row.cut(' ').0}")
+    == ["text", "card-text", "selected-row-text", "sidebar-text", "field-text"]
+}
