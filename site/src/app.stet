@@ -1,6 +1,7 @@
 import widgets/dialog
 import widgets/toasts
 import widgets/tooltips
+import ./saving
 import ./sharing
 import ./studio
 import ./undo_keys
@@ -13,14 +14,15 @@ import ./views/preview { Preview }
 import ./views/results { Results }
 import ./views/surface_editor { SurfaceEditor }
 
-// These are studio's only public functions that can change a pin or a surface. The controls for the
-// brand, the warmth and the target reach none of them, apart from a color field's ways of taking a
-// change back, and nor do the previews or the tables of results.
+// These are the only public functions of studio and saving that can change a pin or a surface. The
+// controls for the brand, the warmth and the target reach none of them, apart from a color field's
+// ways of taking a change back, and nor do the previews or the tables of results.
 claim never uses studio.set_pin except [Inspector]
 claim never uses studio.put_surface except [SurfaceEditor]
 claim never uses studio.remove_surface except [SurfaceEditor]
 claim never uses studio.replace_design except [Masthead, sharing.open_link]
-claim never uses studio.catch_up except [sharing.open_link, studio.save, studio.follow_other_tab]
+claim never uses studio.take_in except [saving.catch_up]
+claim never uses saving.catch_up except [sharing.open_link, saving.save, saving.follow_other_tab]
 claim never uses studio.undo_step except [Masthead, ColorField, NameField, press_on_page]
 claim never uses studio.redo_step except [Masthead, ColorField, NameField, press_on_page]
 claim never uses studio.cancel_step except [Choices, Inspector]

@@ -4,10 +4,10 @@ import ./roles { Role, SurfaceId, own_roles }
 import ./surfaces { OwnSurface, OwnSurfaces, beneath, find, has_role }
 
 // This tab last saw `saved` in storage. Changes that it couldn't save led from that to `unsaved`,
-// and its latest ones from there to `shown`.
-pub fn merge(newest: Design, saved: Design, unsaved: Design, shown: Design) -> Design {
+// and its latest ones from there to `current`.
+pub fn merge(newest: Design, saved: Design, unsaved: Design, current: Design) -> Design {
   claim every place: (Mode, Role) {
-    mine = shown.pins.get(place)
+    mine = current.pins.get(place)
     is_saved = saved.pins.get(place) == unsaved.pins.get(place) == mine
     if result.has(place.1) {
       result.pins.get(place) == if is_saved { newest.pins.get(place) } else { mine }
@@ -16,10 +16,10 @@ pub fn merge(newest: Design, saved: Design, unsaved: Design, shown: Design) -> D
 
   var merged = copy newest
   merged.set_surfaces(
-    merge_surfaces(newest.surfaces, [saved.surfaces, unsaved.surfaces], shown.surfaces)
+    merge_surfaces(newest.surfaces, [saved.surfaces, unsaved.surfaces], current.surfaces)
   )
   merged.apply_changes(saved, unsaved)
-  merged.apply_changes(unsaved, shown)
+  merged.apply_changes(unsaved, current)
   merged
 }
 
@@ -102,9 +102,9 @@ fn with_what_fits(list: OwnSurfaces, wanted: OwnSurface, mine: [OwnSurface]) -> 
 }
 
 // Says which surfaces lost a change that either tab made to `saved`, if any did.
-pub fn notice(newest: Design, saved: Design, shown: Design, merged: Design) -> Text? {
+pub fn notice(newest: Design, saved: Design, current: Design, merged: Design) -> Text? {
   var losses = List<Text>()
-  for changed in [shown, newest] {
+  for changed in [current, newest] {
     for surface in changed.surfaces {
       if not is_change_lost(surface.id, saved, changed, merged) { continue }
       is_kept = merged.has(:own_fill(surface.id))

@@ -5,6 +5,7 @@ import widgets/dialog
 import widgets/toasts
 import ./design { Design }
 import ./links
+import ./saving
 import ./studio
 
 // What followed the # in the latest link, if that was opened.
@@ -29,7 +30,7 @@ task open_link {
   if links.read(router.fragment()) is some(linked) {
     if await may_replace_with(linked) {
       // Otherwise a save that was missed meanwhile would add its pins to the link's.
-      studio.catch_up()
+      saving.catch_up()
       studio.replace_design(linked)
       @opened = router.fragment()
     }
@@ -44,15 +45,14 @@ task open_link {
 // After a crash, saved work comes back a moment after the page opens, and replaces a link that has
 // opened meanwhile. So the link goes back in the address, where it's asked about like any other.
 task reopen_link {
-  run while studio.has_recovered
+  run while saving.has_recovered
 
   if @opened is some(fragment) { router.replace("/#{fragment}") }
 }
 
 fn may_replace_with(linked: Design) -> Bool {
-  studio.catch_up()
-  has_work = studio.current != Design {} or studio.last_saved != Design {}
-  if not has_work or studio.current == linked { return true }
+  saving.catch_up()
+  if not saving.has_work() or studio.current == linked { return true }
   await dialog.confirm(
     "Open the shared design?",
     detail: "It will replace the one that's saved in this browser.",
