@@ -1,10 +1,10 @@
 // Saves each change to the design, and takes in what other tabs save. As in merging.stet, changes
 // that couldn't be saved lead from `saved` to `unsaved`, and the latest from there to `current`.
-import page
 import storage
 import widgets/toasts
 import ./design { Design, Mode }
 import ./merging
+import ./recovery
 import ./roles { Role }
 import ./stored
 import ./studio
@@ -15,15 +15,6 @@ var saved = studio.current
 
 // The same design, with any of this tab's changes that couldn't be saved.
 var unsaved = @saved
-
-// Each save first leaves a new stamp, both beside the design and in :local. What's put back after a
-// crash brings its own stamp with it, but leaves the one in :local.
-const stamp_key = "last-save"
-var stamp = Storage.get(:local, stamp_key)
-var save_count = 0
-
-// True once the browser has put back a design that a crash had taken.
-pub var has_recovered = false
 
 live slot = storage.slot(stored.key, @saved, area: stored.area)
 live other_tabs = storage.watch(stored.key, on.outside_change: follow_other_tab())
@@ -38,36 +29,17 @@ task save {
 
   if studio.current == @unsaved { return }
   catch_up()
-  leave_stamp()
+  recovery.leave_stamp()
   @slot.set(studio.current)
   if not @slot.has_failed { @saved = studio.current }
-}
-
-fn leave_stamp() {
-  @save_count += 1
-  new_stamp = page.uuid()
-  if Storage.set(:local, stamp_key, new_stamp) and Storage.set(stored.area, stamp_key, new_stamp) {
-    @stamp = new_stamp
-  }
 }
 
 // Unsaved changes wait for this tab's next save. Otherwise one would be taken for saved as soon as
 // the other tab's slider went past its value.
 fn follow_other_tab() {
   if @slot.has_failed { return }
-  if is_put_back() { @has_recovered = true }
+  recovery.note_outside_change(@saved)
   catch_up()
-}
-
-// Whether what's saved has just come back from before a crash, and isn't another tab's change.
-fn is_put_back() -> Bool {
-  newest = stored.newest_design() else return false
-  if newest == @saved or Storage.get(:local, stamp_key) != @stamp { return false }
-  if Storage.get(stored.area, stamp_key) != @stamp { return true }
-
-  // Earlier releases leave no stamp, so their saves could be either. One counts if this tab has
-  // saved no more than a link, and if it has work in it, so that the link asks first.
-  @save_count <= 1 and newest != Design {}
 }
 
 // Shows the newest saved design, with this tab's unsaved changes on top. It reads storage afresh,

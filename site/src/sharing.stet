@@ -5,11 +5,9 @@ import widgets/dialog
 import widgets/toasts
 import ./design { Design }
 import ./links
+import ./recovery
 import ./saving
 import ./studio
-
-// What followed the # in the latest link, if that was opened.
-var opened: Text? = none
 
 pub action copy_link() {
   skip if running
@@ -26,13 +24,13 @@ task open_link {
   restart on router.fragment()
 
   if router.fragment().is_empty() { return }
-  @opened = none
+  recovery.note_opened_link(none)
   if links.read(router.fragment()) is some(linked) {
     if await may_replace_with(linked) {
       // Otherwise a save that was missed meanwhile would add its pins to the link's.
       saving.catch_up()
       studio.replace_design(linked)
-      @opened = router.fragment()
+      recovery.note_opened_link(router.fragment())
     }
   } else {
     toasts.show("That link is damaged, so nothing was changed.", kind: :error)
@@ -40,14 +38,6 @@ task open_link {
 
   // Otherwise a reload would bring the link's design back over later work.
   router.replace("/")
-}
-
-// After a crash, saved work comes back a moment after the page opens, and replaces a link that has
-// opened meanwhile. So the link goes back in the address, where it's asked about like any other.
-task reopen_link {
-  run while saving.has_recovered
-
-  if @opened is some(fragment) { router.replace("/#{fragment}") }
 }
 
 fn may_replace_with(linked: Design) -> Bool {
