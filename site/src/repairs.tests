@@ -9,21 +9,32 @@ fn pinning(pins: [(Role, u32)], target: Target = 450) -> Theme {
   Theme(design, :light)
 }
 
+fn advice_on(theme: Theme, role: Role) -> List<Advice> {
+  advice_for(theme, role, () => search_pins(theme))
+}
+
 test "faint text is offered the lightest gray that passes" {
   theme = pinning([(:field, 0xffffff), (:placeholder, 0xaaaaaa)])
-  expect Suspects(theme).lead_for(:field) == :placeholder
-  expect cost_of(theme, :placeholder) == 1 and cost_of(theme, :field) == 0
+  expect advice_on(theme, :field) == [Advice.other_pin(:placeholder)]
+  expect advice_on(theme, :placeholder) == [Advice.costly_pin(1)]
   expect better_pin(theme, :placeholder) == Rgb(0x767676)
 }
 
 test "a pinned surface is blamed for the free text that fails on it" {
   theme = pinning([(:card, 0x777777), (:sidebar, 0x000000)], target: 700)
-  expect Suspects(theme).lead_for(:card_link) == :card and cost_of(theme, :card_link) == 0
+  expect advice_on(theme, :card_link) == [Advice.other_pin(:card)]
   expect failures_with(theme, :card, try better_pin(theme, :card)) == 0
 }
 
 test "no pin is blamed if nothing fails" {
-  expect Suspects(pinning([(:sidebar, 0x000000)])).lead_for(:sidebar_text) is none
+  expect advice_on(pinning([(:sidebar, 0x000000)]), :sidebar_text).is_empty()
+}
+
+test "the search of every pin is spared for a costly pin, and for a role with no part in a failure" {
+  theme = pinning([(:field, 0xffffff), (:placeholder, 0xaaaaaa), (:sidebar, 0x000000)])
+  for role in [Role.placeholder, :sidebar, :link] {
+    expect advice_for(theme, role, () => panic("it searched")) == advice_on(theme, role)
+  }
 }
 
 test "freeing the pin that's blamed for a role mends one of that role's pairings" (seed: u64) {
@@ -38,9 +49,9 @@ test "freeing the pin that's blamed for a role mends one of that role's pairings
   }
 
   theme = Theme(design, :light)
-  suspects = Suspects(theme)
+  freeings = search_pins(theme)
   for role in failures(theme).flat_map(failure => [failure.role, failure.surface]) {
-    pin = suspects.costliest_pin(role) else {
+    pin = pin_helping_role_and_theme(role, failures(theme), freeings) else {
       expect design.pins.size > 1
       continue
     }
@@ -95,16 +106,27 @@ test "a role leads to a pin just when freeing one would mend a failure of its ow
   pins = design.roles().filter(role => theme.is_pinned(role))
   left = Map.of(pins, pin => (pin, failing_with(design, pin, none)))
 
-  suspects = Suspects(theme)
-  var blamed = Set<Role>()
-  for role in design.roles().filter(role => cost_of(theme, role) == 0) {
-    own = failing.filter(pair => pair.0 == role or pair.1 == role)
-    menders = pins.filter(pin => own.any(pair => not left[pin].has(pair)))
-    pin = suspects.lead_for(role) else {
-      expect menders.is_empty()
+  freeings = search_pins(theme)
+  var advised = Map<Role, List<Advice>>(), blamed = Set<Role>()
+  for role in design.roles() {
+    advice = advice_for(theme, role, () => freeings)
+    cost = failing.size - (left.get(role)?.size else failing.size)
+    if cost > 0 {
+      expect advice == [Advice.costly_pin(cost)]
       continue
     }
 
+    advised[role] = advice
+    own = failing.filter(pair => pair.0 == role or pair.1 == role)
+    menders = pins.filter(pin => own.any(pair => not left[pin].has(pair)))
+    if menders.is_empty() {
+      expect advice == [Advice.own_pin]
+        or advice == if own.is_empty() { [] } else { [Advice.several_pins] }
+      continue
+    }
+
+    expect not advice.has(:several_pins)
+    pin = if (try advice.first()) is :other_pin(other) { other } else { role }
     expect menders.has(pin)
     blamed.add(pin)
 
@@ -118,10 +140,7 @@ test "a role leads to a pin just when freeing one would mend a failure of its ow
   }
 
   // Each pin that's led to has an offer to make, and no other gains one.
-  for role in design.roles().filter(role => cost_of(theme, role) == 0) {
-    expect suspects.is_blamed(role) == blamed.has(role)
-    expect not blamed.has(role) or is_in_the_way(theme, role)
-  }
+  for role, advice in advised { expect advice.has(:own_pin) == blamed.has(role) }
 }
 
 test "a pin is offered the nearest shade that beats the present and is no worse than Auto" {

@@ -1,26 +1,43 @@
-// Says why the selected role is part of a failure, and offers a way out.
-import ../pairings
-import ../repairs { Suspects }
+// Says why the selected role is part of a failure, and offers a way out. repairs.stet decides what
+// there is to say.
+import ../repairs
 import ../rgb { Rgb }
-import ../roles { Role }
 import ../selection
 import ../studio
-import ../theme { Theme }
 
 pub view Advice() {
-  live cost = repairs.cost_of(selection.theme, selection.role)
-  live is_involved = is_failing(selection.theme, selection.role)
-    or repairs.is_in_the_way(selection.theme, selection.role)
+  // A live value is worked out only if it's read, and is then kept while other roles are selected.
+  live freeings = repairs.search_pins(selection.theme)
+  live pieces = repairs.advice_for(selection.theme, selection.role, () => @freeings)
 
-  if @cost > 0 {
-    <div class="advice">
+  for at, advice in @pieces key at {
+    <div class="advice"><Message advice={advice}/></div>
+  }
+}
+
+view Message(advice: repairs.Advice) {
+  match advice {
+    :costly_pin(cost) => {
       <p>
-        "This pin makes {@cost.with_noun("pairing", "pairings")} fail. It stays unless you change it."
+        "This pin makes {cost.with_noun("pairing", "pairings")} fail. It stays unless you change it."
       </p>
       <Offer if_none="No shade of this color does as well as Auto."/>
-    </div>
-  } else if @is_involved {
-    <Blame/>
+    }
+    :own_pin => {
+      <p>
+        "This pin is in the way, but Auto would fail other pairings. It stays unless you change it."
+      </p>
+      <Offer if_none="No shade of this color leaves fewer pairings failing."/>
+    }
+    :other_pin(role) => {
+      <p>
+        "A pin is in the way. Changing the one on “{studio.current.title(role)}” would help most."
+      </p>
+      <button class="small" on.click={selection.select(selection.mode, role)}>
+        "Go to that pin"
+      </button>
+    }
+    :several_pins => <p>"Several pins are in the way, and freeing just one of them won't help."</p>
   }
 }
 
@@ -47,38 +64,4 @@ view Offer(if_none: Str) {
     </button>
     :failed => <p>{if_none}</p>
   }
-}
-
-view Blame() {
-  live suspects = Suspects(selection.theme)
-  live lead = @suspects.lead_for(selection.role)
-  live is_blamed = @suspects.is_blamed(selection.role)
-
-  if @lead is some(role) and role != selection.role {
-    <div class="advice">
-      <p>
-        "A pin is in the way. Changing the one on “{studio.current.title(role)}” would help most."
-      </p>
-      <button class="small" on.click={selection.select(selection.mode, role)}>
-        "Go to that pin"
-      </button>
-    </div>
-  }
-
-  if @is_blamed {
-    <div class="advice">
-      <p>
-        "This pin is in the way, but Auto would fail other pairings. It stays unless you change it."
-      </p>
-      <Offer if_none="No shade of this color leaves fewer pairings failing."/>
-    </div>
-  } else if @lead is none and is_failing(selection.theme, selection.role) {
-    <div class="advice">
-      <p>"Several pins are in the way, and freeing just one of them won't help."</p>
-    </div>
-  }
-}
-
-fn is_failing(theme: Theme, role: Role) -> Bool {
-  pairings.failures(theme).any(failure => failure.involves(role))
 }
