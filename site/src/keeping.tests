@@ -4,7 +4,7 @@ import test_tabs { BrowserTab, css, open_tab, wait }
 import ./design { Design }
 import ./designs { banner, having, tooltip }
 import ./report { Report }
-import ./views/helpers { add_surface, open_design, pin, saved_design, shows_design }
+import ./views/helpers { add_surface, open_design, pin, save_elsewhere, saved_design, shows_design }
 
 with test_tabs
 
@@ -70,7 +70,7 @@ test "a tab that missed another's surface keeps it, with its pin, when it adds i
   first = open_design(having([banner]))
   second = open_tab("/")
   theirs = having([banner, tooltip], [(:own_fill(2), 0x1f2937)])
-  first.store(:unsent, "design", json.encode(theirs), is_heard: false)
+  save_elsewhere(first, theirs, is_heard: false)
   add_surface(first, "footer", fill: "Solid")
   pin(first, :light, :own_fill(1), "#0064e1", design: theirs)
   expect first.count(css(".toast")) == 0
@@ -107,7 +107,7 @@ test "a surface that's taken back while storage is full no longer counts as unsa
   tab.click("Remove banner")
   tab.double_click("Undo")
   tab.set_storage_full(false)
-  tab.store(:unsent, "design", json.encode(having([tooltip])))
+  save_elsewhere(tab, having([tooltip]))
   tab.click("AAA")
   expect names_in(saved_design(tab)) == ["tooltip"]
 }
@@ -115,7 +115,7 @@ test "a surface that's taken back while storage is full no longer counts as unsa
 test "the page says what was dropped when two tabs clash, until that's dismissed" {
   set_time_limit(120s)
   tab = open_design(having([banner]))
-  tab.store(:unsent, "design", json.encode(having([tooltip])), is_heard: false)
+  save_elsewhere(tab, having([tooltip]), is_heard: false)
   loss = each("the new surface “tooltip”", "a change to “banner”")
   if loss.contains("new") {
     add_surface(tab, "tooltip")

@@ -51,8 +51,9 @@ fn is_from_crash(newest: Design) -> Bool {
   has_own_stamp = Storage.get(stored.area, stamp_key) != @stamp
   if has_own_stamp { return true }
 
-  // Earlier releases leave no stamp, so their saves could be either. One counts if the link's design
-  // is untouched, and if it has work in it, so that the link asks first. Opening a link is one save.
+  // Earlier releases leave no stamp, so their saves could be either. One counts if the link's
+  // design is untouched, and if it has work in it, so that the link asks first. Opening a link is
+  // one save.
   is_link_untouched = @save_count <= 1
   is_link_untouched and newest != Design {}
 }

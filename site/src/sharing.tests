@@ -3,7 +3,7 @@ import test_tabs { BrowserTab, open_tab, wait }
 import ./design { Mode }
 import ./rgb { Rgb }
 import ./roles { Role }
-import ./views/helpers { is_drawn, pin, shows_design }
+import ./views/helpers { is_drawn, pin, save_elsewhere, saved_design, set_saved_text, shows_design }
 
 with test_tabs
 
@@ -65,15 +65,11 @@ const other_work = Design {
 test "a tab with the default design asks about a link if it missed another's save" {
   set_time_limit(120s)
   tab = open_tab("/")
-  tab.store(:unsent, "design", json.encode(other_work), is_heard: false)
+  save_elsewhere(tab, other_work, is_heard: false)
   tab.visit("/#{shared_link}")
   tab.click("Keep mine")
   tab.reload()
   expect tab.is_visible("Clear pins (1)") and is_drawn(tab, :light, :sidebar, Rgb(0x172b4d))
-}
-
-fn saved_by(tab: BrowserTab) -> Design? {
-  json.try_decode<Design>(try tab.stored(:unsent, "design"))
 }
 
 test "a link asks just when saved work is at stake, and then replaces all of it or none" {
@@ -87,14 +83,14 @@ test "a link asks just when saved work is at stake, and then replaces all of it 
     (Design {}, ""),
     (linked, ""),
   ] {
-    tab.store(:unsent, "design", json.encode(shown))
+    save_elsewhere(tab, shown)
     expect tab.is_visible("Clear pins ({shown.pins.size})")
-    tab.store(:unsent, "design", json.encode(saved), is_heard: false)
+    save_elsewhere(tab, saved, is_heard: false)
     tab.visit("/#{shared_link}")
     expect tab.is_visible("Keep mine") == (saved == other_work)
     if not answer.is_empty() { tab.click(answer) }
     expected = if answer == "Keep mine" { saved } else { linked }
-    expect saved_by(tab) == expected and tab.is_visible("Clear pins ({expected.pins.size})")
+    expect saved_design(tab) == expected and tab.is_visible("Clear pins ({expected.pins.size})")
   }
 }
 
@@ -103,9 +99,9 @@ test "a link gains no pins from a save that was missed while it asked" {
   tab = open_tab("/")
   tab.click("Pine")
   tab.visit("/#{shared_link}")
-  tab.store(:unsent, "design", json.encode(other_work), is_heard: false)
+  save_elsewhere(tab, other_work, is_heard: false)
   tab.click("Open it")
-  expect saved_by(tab) == try links.read(shared_link)
+  expect saved_design(tab) == try links.read(shared_link)
 }
 
 test "a link asks about saved work that an unsaved change hides" {
@@ -115,17 +111,17 @@ test "a link asks about saved work that an unsaved change hides" {
   tab.set_storage_full(true)
   tab.click("Auto")
   tab.set_storage_full(false)
-  tab.store(:unsent, "design", json.encode(other_work))
+  save_elsewhere(tab, other_work)
   tab.visit("/#{shared_link}")
   tab.click("Keep mine")
-  expect saved_by(tab) == other_work
+  expect saved_design(tab) == other_work
 }
 
 // Puts back a save from before a crash, as Stet does some time after the page opens.
 // test/crash_link.py has the real thing.
 fn put_back(tab: BrowserTab, latest: Design) {
   tab.store(:unsent, "last-save", "before the crash")
-  tab.store(:unsent, "design", json.encode(latest))
+  save_elsewhere(tab, latest)
 }
 
 test "whenever a crash's work comes back, a link opens or asks, and the answer holds" {
@@ -141,19 +137,19 @@ test "whenever a crash's work comes back, a link opens or asks, and the answer h
   )
 
   crashed = open_tab("/")
-  crashed.store(:unsent, "design", earlier.map(design => json.encode(design)))
+  set_saved_text(crashed, earlier.map(design => json.encode(design)))
   crashed.close()
   tab = open_tab("/#{shared_link}")
   wait(1m)
   put_back(tab, latest)
   expect tab.is_visible("Open the shared design?") == not answer.is_empty()
   if not answer.is_empty() {
-    expect saved_by(tab) == latest
+    expect saved_design(tab) == latest
     tab.click(answer)
   }
 
   expected = if answer == "Keep mine" { latest } else { linked }
-  expect saved_by(tab) == expected and tab.address() == "/"
+  expect saved_design(tab) == expected and tab.address() == "/"
   expect tab.is_visible("Clear pins ({expected.pins.size})")
 }
 
@@ -164,11 +160,11 @@ test "a link asks even if work comes back over a change to it, or from an earlie
     tab.click("Pine")
     put_back(tab, other_work)
   } else {
-    tab.store(:unsent, "design", json.encode(other_work))
+    save_elsewhere(tab, other_work)
   }
 
   tab.click("Open it")
-  expect saved_by(tab) == try links.read(shared_link)
+  expect saved_design(tab) == try links.read(shared_link)
 }
 
 test "a link that has opened doesn't come back when another tab changes its design" {
@@ -181,7 +177,7 @@ test "a link that has opened doesn't come back when another tab changes its desi
     expect first.value("Brand color") == second.value("Brand color")
   }
 
-  expect saved_by(first) == Design {}
+  expect saved_design(first) == Design {}
   second.visit("/#warmth=0&target=700&brand=aa0000")
   expect not first.is_visible("Open the shared design?") and first.value("Brand color") == "#aa0000"
 }

@@ -1,7 +1,9 @@
 import json
 import random
 import test_tabs { BrowserTab, css, open_blank_tab, open_tab }
-import ./views/helpers { inspect, is_drawn, pin, shows_design }
+import ./views/helpers {
+  inspect, is_drawn, pin, save_elsewhere, saved_design, set_saved_text, shows_design,
+}
 
 with test_tabs
 
@@ -90,18 +92,18 @@ test "a tab that missed another's changes keeps them when it makes its own" {
   // The other tab frees that pin, makes another and raises the target.
   var design = Design { target: 700 }
   design.set_pin(:dark, :card, Rgb(0x203040))
-  tab.store(:unsent, "design", json.encode(design), is_heard: false)
+  save_elsewhere(tab, design, is_heard: false)
 
   tab.click("Pine")
   design.brand = Rgb(0x0f766e)
   expect shows_design(tab, design) and tab.is_disabled("Undo")
-  expect json.decode<Design>(try tab.stored(:unsent, "design")) == design
+  expect saved_design(tab) == design
 }
 
 test "an open tab keeps its pins if what's saved is wiped without its hearing" {
   tab = open_tab("/")
   pin(tab, :dark, :card, "#203040")
-  tab.store(:unsent, "design", none, is_heard: false)
+  set_saved_text(tab, none, is_heard: false)
   tab.click("Pine")
   tab.reload()
   expect is_drawn(tab, :dark, :card, Rgb(0x203040))
@@ -110,14 +112,14 @@ test "an open tab keeps its pins if what's saved is wiped without its hearing" {
 test "an open tab keeps its pins when it hears that what's saved was wiped" {
   tab = open_tab("/")
   pin(tab, :dark, :card, "#203040")
-  tab.store(:unsent, "design", none)
+  set_saved_text(tab, none)
   expect is_drawn(tab, :dark, :card, Rgb(0x203040)) and tab.is_enabled("Undo")
 }
 
 test "the last pin stays free when a tab that missed its freeing saves" {
   tab = open_tab("/")
   pin(tab, :dark, :card, "#203040")
-  tab.store(:unsent, "design", json.encode(Design {}), is_heard: false)
+  save_elsewhere(tab, Design {}, is_heard: false)
   tab.click("Pine")
   expect tab.is_visible("Clear pins (0)")
 }
@@ -134,10 +136,10 @@ test "a tab follows any design that's saved elsewhere, and keeps its own if ther
 
   tab = open_tab("/")
   tab.type("Pick role color", "#203040")
-  tab.store(:unsent, "design", text, is_heard: each(true, false))
+  set_saved_text(tab, text, is_heard: each(true, false))
   tab.click("Pine")
   expected = Design { ..kept, brand: Rgb(0x0f766e) }
-  expect json.decode<Design>(try tab.stored(:unsent, "design")) == expected
+  expect saved_design(tab) == expected
   expect is_drawn(tab, :light, :sidebar, Theme(expected, :light).color(:sidebar))
 }
 
@@ -161,7 +163,7 @@ test "saved and unsaved pins both outlast a wipe that makes room" {
   tab.set_storage_full(true)
   pin(tab, :dark, :card, "#203040")
   tab.set_storage_full(false)
-  tab.store(:unsent, "design", none, is_heard: each(true, false))
+  set_saved_text(tab, none, is_heard: each(true, false))
   tab.click("Pine")
   tab.reload()
   expect tab.is_visible("Clear pins (2)")
@@ -197,15 +199,14 @@ test "an unsaved choice wins at the next save, even if another tab had it for a 
   tab.set_storage_full(true)
   tab.click("AAA")
   tab.set_storage_full(false)
-  for target in [700, 900] { tab.store(:unsent, "design", json.encode(Design { target })) }
+  for target in [700, 900] { save_elsewhere(tab, Design { target }) }
   tab.click("Pine")
-  expect json.decode<Design>(try tab.stored(:unsent, "design"))
-    == Design { brand: Rgb(0x0f766e), target: 700 }
+  expect saved_design(tab) == Design { brand: Rgb(0x0f766e), target: 700 }
 }
 
 test "the page still works if what's saved is damaged, or nothing can be saved" {
   tab = open_tab("/")
-  tab.store(:unsent, "design", `{"target": 5}`)
+  set_saved_text(tab, `{"target": 5}`)
   tab.store(:local, "design", `{"target": 5}`)
   tab.reload()
   expect shows_design(tab, Design {})
@@ -289,7 +290,7 @@ test "a session of mixed steps agrees with a plain list of versions" {
   for step in steps {
     take_step(tab, edit model, step, rng.below(3), Rgb(u32(rng.below(0x1000000))))
     design = model.shown()
-    expect json.decode<Design>(tab.stored(:unsent, "design") else "\{}") == design
+    expect saved_design(tab, if_none: Design {}) == design
     for place, color in design.pins { expect is_drawn(tab, place.0, place.1, color) }
     expect tab.is_enabled("Undo") == (model.at > 0)
     expect tab.is_enabled("Redo") == (model.at < model.designs.size - 1)

@@ -1,9 +1,9 @@
 // Sessions in which one tab makes changes while storage fills and empties, and another tab saves.
-import json
 import random
 import test_tabs { BrowserTab, open_tab }
 import ./design { Design }
 import ./rgb { Rgb }
+import ./views/helpers { save_elsewhere, saved_design }
 
 with test_tabs
 
@@ -67,7 +67,7 @@ test "a change that has room saves all of its tab's unsaved changes, and keeps t
     if rng.below(2) == 0 {
       saved[Setting.all[rng.below(4)]] = rng.below(3)
       is_heard = rng.below(2) == 0
-      tab.store(:unsent, "design", json.encode(design_of(saved)), is_heard: is_heard)
+      save_elsewhere(tab, design_of(saved), is_heard: is_heard)
       if is_heard and not has_failed { shown = copy saved }
     }
 
@@ -83,7 +83,7 @@ test "a change that has room saves all of its tab's unsaved changes, and keeps t
     shown = copy saved
     for changed, value in unsaved { shown[changed] = value }
     if not has_failed { (saved, unsaved) = (copy shown, Map()) }
-    expect json.decode<Design>(tab.stored(:unsent, "design") else "\{}") == design_of(saved)
+    expect saved_design(tab, if_none: Design {}) == design_of(saved)
     expect shown_by(tab) == design_of(shown)
   }
 }

@@ -3,7 +3,7 @@ import ../design { Design }
 import ../designs { having }
 import ../rgb { Rgb }
 import ../roles { Role }
-import ./helpers { add_surface, pin, saved_design, shows_design }
+import ./helpers { add_surface, pin, saved_design, saved_text, shows_design }
 
 with test_tabs
 
@@ -86,10 +86,10 @@ test "HSL isn't saved, shared or undone, and lasts until a reload" {
   set_time_limit(120s)
   tab = with_two_pins()
   tab.click("Copy link")
-  (link, saved) = (try tab.copied(), tab.stored(:unsent, "design"))
+  (link, saved) = (try tab.copied(), saved_text(tab))
   tab.set_clipboard("")
   for label in ["Export", "HSL", "Close export", "Copy link"] { tab.click(label) }
-  expect tab.copied() == link and tab.stored(:unsent, "design") == saved
+  expect tab.copied() == link and saved_text(tab) == saved
   expect tab.value("Role color") == "#99ccff"
 
   tab.click("Undo")

@@ -56,6 +56,24 @@ pub fn add_surface(
   tab.click("Add surface")
 }
 
-pub fn saved_design(tab: BrowserTab) -> Design {
-  json.decode<Design>(tab.stored(:unsent, "design") else "\{}")
+// This is spelled apart from stored.stet, so that the tests notice if saved designs are left
+// behind.
+const design_key = "design"
+
+pub fn saved_text(tab: BrowserTab) -> Text? { tab.stored(:unsent, design_key) }
+
+// The test fails if nothing's saved, unless it gives a design for that.
+pub fn saved_design(tab: BrowserTab, if_none: Design? = none) -> Design {
+  text = saved_text(tab) else return if_none else panic("no design is saved")
+  json.decode<Design>(text)
+}
+
+// Saves a design as another tab would. A tab that's frozen wouldn't hear of it.
+pub fn save_elsewhere(tab: BrowserTab, design: Design, is_heard: Bool = true) {
+  set_saved_text(tab, json.encode(design), is_heard: is_heard)
+}
+
+// With none, this wipes what's saved.
+pub fn set_saved_text(tab: BrowserTab, text: Str?, is_heard: Bool = true) {
+  tab.store(:unsent, design_key, text, is_heard: is_heard)
 }

@@ -1,10 +1,9 @@
-import json
 import test_tabs { css, role, wait }
 import ../design { Design }
 import ../designs { any_design, banner, having, tooltip, tower }
 import ../rgb { Rgb, white }
 import ../roles { own_roles }
-import ./helpers { inspect, is_drawn, open_design, pin, shows_design }
+import ./helpers { inspect, is_drawn, open_design, pin, save_elsewhere, shows_design }
 
 with test_tabs
 
@@ -70,7 +69,7 @@ test "a surface's roles are in the ramp chart and both tables, until the surface
   tab.click(role(:tab, panel))
   inspect(tab, :dark, :own_link(2), design: pair)
   expect tab.count(css(items)) == with_pair
-  tab.store(:unsent, "design", json.encode(Design {}))
+  save_elsewhere(tab, Design {})
   expect tab.count(css(items)) == without and shows_design(tab, Design {})
   expect tab.value(css("#inspector select")) == "sidebar"
 }

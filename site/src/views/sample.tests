@@ -4,7 +4,7 @@ import ../plain_contrast { luminance }
 import ../ramp { Ramp, level_of }
 import ../rgb { Rgb, white }
 import ../roles { standard_roles }
-import ./helpers { inspect, is_drawn, pin }
+import ./helpers { inspect, is_drawn, pin, set_saved_text }
 
 with test_tabs
 
@@ -87,7 +87,7 @@ test "a design from before text had a role for each surface opens with just its 
     saved = `{"brand":{"red":91,"green":75,"blue":214},"warmth":20,"target":450,"pins":[`
       + `[["light","link"],{"red":9,"green":105,"blue":218}],`
       + `[["light","text"],{"red":51,"green":51,"blue":51}]]}`
-    tab.store(:unsent, "design", saved)
+    set_saved_text(tab, saved)
     tab.reload()
   }
 

@@ -3,7 +3,7 @@ import ../design { Design, Mode }
 import ../designs { banner, having, tooltip, tower }
 import ../report { NamedColor, Report }
 import ../rgb { Rgb }
-import ./helpers { add_surface, is_drawn, open_design, saved_design, shows_design }
+import ./helpers { add_surface, is_drawn, open_design, saved_design, set_saved_text, shows_design }
 
 with test_tabs
 
@@ -154,7 +154,7 @@ test "a surface that goes while its name has the focus stays gone" {
     tab.press_in("Name of banner", "ctrl+z")
   } else {
     tab.type("Name of banner", "promo")
-    tab.store(:unsent, "design", "\{}")
+    set_saved_text(tab, "\{}")
   }
 
   tab.focus("New surface")
