@@ -1,7 +1,7 @@
 import codec
 import sha256
 import ./design { Design, Target }
-import ./designs { any_design, banner, having, tooltip, tower }
+import ./fixtures { any_design, banner, having, tooltip, tower }
 import ./plain_contrast
 import ./report { Figure }
 import ./rgb { Rgb, white }

@@ -1,5 +1,5 @@
 import random
-import ./designs { any_color }
+import ./fixtures { any_color }
 
 fn written(code: u32) -> Text { Hsl(Rgb(code)).text() }
 

@@ -2,7 +2,7 @@
 import json
 import test_tabs { BrowserTab, css, open_tab, wait }
 import ./design { Design }
-import ./designs { banner, having, tooltip }
+import ./fixtures { banner, having, tooltip }
 import ./report { Report }
 import ./views/helpers { add_surface, open_design, pin, save_elsewhere, saved_design, shows_design }
 

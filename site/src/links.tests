@@ -1,4 +1,4 @@
-import ./designs { any_design, banner, having, tooltip, tower }
+import ./fixtures { any_design, banner, having, tooltip, tower }
 
 test "a design reads back from its link, but not from any start of it" (design: Design) {
   link = write(design)

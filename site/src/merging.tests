@@ -1,6 +1,6 @@
 import random
-import ./designs { any_design, any_surface, banner, having, tooltip, tower }
 import ./families { Family }
+import ./fixtures { any_design, any_surface, banner, having, tooltip, tower }
 import ./rgb { Rgb }
 import ./surfaces { Fill, grounds }
 

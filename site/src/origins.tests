@@ -1,5 +1,5 @@
 import ./design { Design }
-import ./designs { having, tooltip }
+import ./fixtures { having, tooltip }
 import ./rgb { Rgb }
 
 test "an explanation has the ramp, and any move with its reason" {

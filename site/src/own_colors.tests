@@ -2,8 +2,8 @@
 import random
 import ./contrast { ratio }
 import ./design { Design, Mode }
-import ./designs { any_design, any_surface, banner, having, tooltip, tower }
 import ./families { Ramps }
+import ./fixtures { any_design, any_surface, banner, having, tooltip, tower }
 import ./pairings { failures, measure }
 import ./plain_contrast { luminance }
 import ./ramp { Ramp }

@@ -1,10 +1,10 @@
 import ./design { Target }
+import ./fixtures { pinned_theme }
 import ./ramp { Warmth }
 
 fn failing_titles(target: Target, role: Role, code: u32) -> List<Text> {
-  var design = Design { target }
-  design.set_pin(:light, role, Rgb(code))
-  failures(Theme(design, :light)).map(pairing => pairing.title(design))
+  theme = pinned_theme([(role, code)], target: target)
+  failures(theme).map(pairing => pairing.title(theme.design))
 }
 
 test "with no pins, all 29 pairings pass" (brand: Rgb, warmth: Warmth, target: Target, mode: Mode) {

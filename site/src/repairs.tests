@@ -1,37 +1,31 @@
 import random
-import ./design { Design, Target }
-import ./designs { any_color, any_design }
-import ./roles { sits_on, standard_roles }
-
-fn pinning(pins: [(Role, u32)], target: Target = 450) -> Theme {
-  var design = Design { target }
-  for (role, code) in pins { design.set_pin(:light, role, Rgb(code)) }
-  Theme(design, :light)
-}
+import ./design { Design }
+import ./fixtures { any_color, pinned_theme, with_clustered_pins }
+import ./roles { standard_roles }
 
 fn advice_on(theme: Theme, role: Role) -> List<Advice> {
   advice_for(theme, role, () => search_pins(theme))
 }
 
 test "faint text is offered the lightest gray that passes" {
-  theme = pinning([(:field, 0xffffff), (:placeholder, 0xaaaaaa)])
+  theme = pinned_theme([(:field, 0xffffff), (:placeholder, 0xaaaaaa)])
   expect advice_on(theme, :field) == [Advice.other_pin(:placeholder)]
   expect advice_on(theme, :placeholder) == [Advice.costly_pin(1)]
   expect better_pin(theme, :placeholder) == Rgb(0x767676)
 }
 
 test "a pinned surface is blamed for the free text that fails on it" {
-  theme = pinning([(:card, 0x777777), (:sidebar, 0x000000)], target: 700)
+  theme = pinned_theme([(:card, 0x777777), (:sidebar, 0x000000)], target: 700)
   expect advice_on(theme, :card_link) == [Advice.other_pin(:card)]
   expect failures_with(theme, :card, try better_pin(theme, :card)) == 0
 }
 
 test "no pin is blamed if nothing fails" {
-  expect advice_on(pinning([(:sidebar, 0x000000)]), :sidebar_text).is_empty()
+  expect advice_on(pinned_theme([(:sidebar, 0x000000)]), :sidebar_text).is_empty()
 }
 
 test "the search of every pin is spared for a costly pin, and for a role with no part in a failure" {
-  theme = pinning([(:field, 0xffffff), (:placeholder, 0xaaaaaa), (:sidebar, 0x000000)])
+  theme = pinned_theme([(:field, 0xffffff), (:placeholder, 0xaaaaaa), (:sidebar, 0x000000)])
   for role in [Role.placeholder, :sidebar, :link] {
     expect advice_for(theme, role, () => panic("it searched")) == advice_on(theme, role)
   }
@@ -41,11 +35,7 @@ test "freeing the pin that's blamed for a role mends one of that role's pairings
   var rng = random.new(seed)
   var design = Design { target: if rng.below(3) == 0 { 700 } else { 450 } }
   for _ in 0..=rng.below(6) {
-    design.set_pin(
-      :light,
-      standard_roles[rng.below(standard_roles.size)],
-      Rgb(u32(rng.below(0x1000000))),
-    )
+    design.set_pin(:light, standard_roles[rng.below(standard_roles.size)], any_color(edit rng))
   }
 
   theme = Theme(design, :light)
@@ -66,31 +56,6 @@ test "freeing the pin that's blamed for a role mends one of that role's pairings
   }
 }
 
-// Pins are drawn around a few surfaces, since it's those that share one that get in each other's
-// way.
-fn crowded_design(seed: u64) -> Design {
-  var rng = random.new(seed)
-  var design = Design { ..any_design(seed), pins: Map(), target: [300, 450, 700][rng.below(3)] }
-  bases = design.roles().flat_map(role => sits_on(role))
-  for _ in 0..=rng.below(3) {
-    surface = bases[rng.below(bases.size)]
-    design.set_pin(:light, surface, any_color(edit rng))
-    fitted = Theme(design, :light)
-    for role in design.roles().filter(role => sits_on(role).has(surface)) {
-      choices: List<Rgb?> = [
-        none,
-        none,
-        fitted.color(role),
-        fitted.color(role),
-        any_color(edit rng),
-      ]
-      design.set_pin(:light, role, choices[rng.below(choices.size)])
-    }
-  }
-
-  design
-}
-
 // This works the theme out afresh, so that it shares none of the advice's short cuts.
 fn failing_with(design: Design, role: Role, pin: Rgb?) -> List<(Role, Role)> {
   var changed = copy design
@@ -100,7 +65,7 @@ fn failing_with(design: Design, role: Role, pin: Rgb?) -> List<(Role, Role)> {
 
 test "a role leads to a pin just when freeing one would mend a failure of its own" {
   set_time_limit(120s)
-  design = crowded_design(u64(each(0..120)))
+  design = with_clustered_pins(u64(each(0..120)))
   theme = Theme(design, :light)
   failing = failures(theme).map(failure => (failure.role, failure.surface))
   pins = design.roles().filter(role => theme.is_pinned(role))
@@ -145,7 +110,7 @@ test "a role leads to a pin just when freeing one would mend a failure of its ow
 
 test "a pin is offered the nearest shade that beats the present and is no worse than Auto" {
   set_time_limit(120s)
-  design = crowded_design(u64(each(0..12)))
+  design = with_clustered_pins(u64(each(0..12)))
   theme = Theme(design, :light)
   for pin in design.roles().filter(role => theme.is_pinned(role)) {
     freed = failing_with(design, pin, none)

@@ -1,14 +1,7 @@
-import random
-import ./designs { any_design }
 import ./families { Family }
+import ./fixtures { any_design, pinned_theme, with_scattered_pins }
 import ./ramp { Ramp }
 import ./roles { standard_roles }
-
-fn pinning(mode: Mode, role: Role, code: u32) -> Theme {
-  var design = Design {}
-  design.set_pin(mode, role, Rgb(code))
-  Theme(design, mode)
-}
 
 test "the light theme is dark on light, and the dark theme is light on dark" {
   (light, dark) = (Theme(Design {}, :light), Theme(Design {}, :dark))
@@ -41,24 +34,24 @@ test "a button's three states can be told apart" (brand: Rgb, mode: Mode, is_str
 }
 
 test "a dark sidebar in the light theme turns over what's on it, and nothing else" {
-  (before, after) = (Theme(Design {}, :light), pinning(:light, :sidebar, 0x14213d))
+  (before, after) = (Theme(Design {}, :light), pinned_theme([(:sidebar, 0x14213d)]))
   moved = standard_roles.filter(role => before.color(role) != after.color(role))
   expect moved == [Role.sidebar, :sidebar_text, :current_item, :current_item_text]
   expect after.color(:sidebar_text).green > 160 and after.color(:current_item).green < 90
 }
 
 test "a card keeps the tint of a pinned page" {
-  card = pinning(:dark, :page, 0x101840).color(:card)
+  card = pinned_theme([(:page, 0x101840)], mode: :dark).color(:card)
   expect card.blue > 0x40 and card.red < 0x28
 }
 
 test "a pale pressed button gets a dark label, and the other states keep theirs" {
-  theme = pinning(:light, :pressed_button, 0xffee99)
+  theme = pinned_theme([(:pressed_button, 0xffee99)])
   expect theme.color(:pressed_button_text).green < 50 and theme.color(:button_text) == white
 }
 
 test "pinned text carries over to cards, and leaves the page alone" {
-  theme = pinning(:light, :text, 0x442200)
+  theme = pinned_theme([(:text, 0x442200)])
   expect theme.color(:card_text) == Rgb(0x442200)
   expect theme.color(:page) == Theme(Design {}, :light).color(:page)
 }
@@ -77,7 +70,7 @@ test "pinning a table header, a selected row or a pill changes only the text tha
   mode: Mode,
   color: Rgb,
 ) {
-  design = each(drawn, crowded_design(seed))
+  design = each(drawn, with_scattered_pins(seed))
   before = Theme(design, mode)
   for surface in [Role.table_header, :selected_row, :success, :warning, :danger] {
     var pinned = copy design
@@ -100,24 +93,11 @@ const followers: List<(Role, Role, List<Role>, Family)> = [
   (:card_danger_text, :card, [:danger_text], :red),
 ]
 
-// A third of its roles are pinned, so that pins often meet.
-fn crowded_design(seed: u64) -> Design {
-  var rng = random.new(seed)
-  var design = Design { target: [300, 450, 700][rng.below(3)] }
-  for mode in Mode.all {
-    for role in standard_roles {
-      if rng.below(3) == 0 { design.set_pin(mode, role, Rgb(u32(rng.below(0x1000000)))) }
-    }
-  }
-
-  design
-}
-
 test "a role has the pin that it follows if that's readable, or else a shade of the right ramp" (
   seed: u64,
   mode: Mode,
 ) {
-  design = crowded_design(seed)
+  design = with_scattered_pins(seed)
   (theme, ramps) = (Theme(design, mode), Ramps(design.brand, design.warmth))
   for (role, surface, followed, family) in followers {
     if theme.is_pinned(role) { continue }

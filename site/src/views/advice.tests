@@ -1,6 +1,6 @@
 import test_tabs { css, open_tab, wait }
 import ../design { Design }
-import ../designs { having }
+import ../fixtures { having }
 import ../roles { Role }
 import ./helpers { inspect, is_drawn, open_design, pin, saved_design }
 

@@ -1,6 +1,6 @@
 import test_tabs { BrowserTab, css, open_tab }
 import ../design { Design }
-import ../designs { having }
+import ../fixtures { having }
 import ../rgb { Rgb }
 import ../roles { Role }
 import ./helpers { add_surface, pin, saved_design, saved_text, shows_design }

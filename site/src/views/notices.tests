@@ -1,6 +1,6 @@
 import test_tabs { css, role, wait }
 import ../design { Design }
-import ../designs { any_design, banner, having, tooltip, tower }
+import ../fixtures { any_design, banner, having, tooltip, tower }
 import ../rgb { Rgb, white }
 import ../roles { own_roles }
 import ./helpers { inspect, is_drawn, open_design, pin, save_elsewhere, shows_design }

@@ -1,6 +1,6 @@
 import random
 import test_tabs { BrowserTab, css, in_row, open_tab, role, wait }
-import ../designs { banner, having }
+import ../fixtures { banner, having }
 import ../rgb { Rgb }
 import ./helpers { open_design, pin, styled }
 

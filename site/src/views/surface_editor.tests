@@ -1,6 +1,6 @@
 import test_tabs { css, open_tab }
 import ../design { Design, Mode }
-import ../designs { banner, having, tooltip, tower }
+import ../fixtures { banner, having, tooltip, tower }
 import ../report { NamedColor, Report }
 import ../rgb { Rgb }
 import ./helpers { add_surface, is_drawn, open_design, saved_design, set_saved_text, shows_design }
