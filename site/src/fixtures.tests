@@ -10,6 +10,10 @@ import ./theme { Theme }
 pub const banner = OwnSurface { id: 1, name: "banner", base: :page, tint: :brand, fill: :soft }
 pub const tooltip = OwnSurface { id: 2, name: "tooltip", base: :card, tint: :gray, fill: :solid }
 
+// The end of a link, and some work that it could replace.
+pub const shared_link = "light.link=0969da&light.text=333333&warmth=20&target=450&brand=5b4bd6"
+pub const other_work = having([], [(:sidebar, 0x172b4d)])
+
 pub fn having(surfaces: [OwnSurface], pins: [(Role, u32)] = [], mode: Mode = :light) -> Design {
   var design = Design { surfaces }
   for (role, code) in pins { design.set_pin(mode, role, Rgb(code)) }

@@ -1,9 +1,8 @@
-import json
-import test_tabs { BrowserTab, open_tab, wait }
-import ./design { Mode }
+// Copying a link and opening one. links.tests has how a link is written, without a page.
+import test_tabs { open_tab }
+import ./fixtures { having, other_work, shared_link }
 import ./rgb { Rgb }
-import ./roles { Role }
-import ./views/helpers { is_drawn, pin, save_elsewhere, saved_design, set_saved_text, shows_design }
+import ./views/helpers { add_surface, is_drawn, pin, save_elsewhere, saved_design, shows_design }
 
 with test_tabs
 
@@ -32,6 +31,17 @@ test "a link asks before it replaces someone's work" {
   expect tab.value("Brand color") == brand and tab.address() == "/"
 }
 
+test "a link asks before it replaces a design that has just a surface" {
+  set_time_limit(120s)
+  tab = open_tab("/")
+  add_surface(tab, "banner")
+  tab.visit("/#light.link=0969da&warmth=20&target=450&brand=5b4bd6")
+  expect tab.is_visible("Keep mine")
+    and saved_design(tab).surfaces.map(surface => surface.name) == ["banner"]
+  tab.click("Open it")
+  expect saved_design(tab) == having([], [(:link, 0x0969da)])
+}
+
 test "of a link's two pins for one role, the later is kept" {
   tab = open_tab("/#light.link=0645ad&light.link=AA0000&warmth=20&target=450&brand=5b4bd6")
   expect tab.is_visible("Clear pins (1)") and is_drawn(tab, :light, :link, Rgb(0xaa0000))
@@ -54,12 +64,6 @@ test "a link that's pasted into an open tab can be undone" {
   expect tab.value("Brand color") == "#aa0000"
   tab.click("Undo")
   expect tab.value("Brand color") == "#0f766e"
-}
-
-const shared_link = "light.link=0969da&light.text=333333&warmth=20&target=450&brand=5b4bd6"
-
-const other_work = Design {
-  pins: Map.of([Role.sidebar], role => ((Mode.light, role), Rgb(0x172b4d))),
 }
 
 test "a tab with the default design asks about a link if it missed another's save" {
@@ -115,69 +119,4 @@ test "a link asks about saved work that an unsaved change hides" {
   tab.visit("/#{shared_link}")
   tab.click("Keep mine")
   expect saved_design(tab) == other_work
-}
-
-// Puts back a save from before a crash, as Stet does some time after the page opens.
-// test/crash_link.py has the real thing.
-fn put_back(tab: BrowserTab, latest: Design) {
-  tab.store(:unsent, "last-save", "before the crash")
-  save_elsewhere(tab, latest)
-}
-
-test "whenever a crash's work comes back, a link opens or asks, and the answer holds" {
-  set_time_limit(120s)
-  linked = try links.read(shared_link)
-  (earlier, latest, answer) = each<(Design?, Design, Text)>(
-    (none, other_work, "Open it"),
-    (Design {}, other_work, "Keep mine"),
-    (linked, other_work, "Keep mine"),
-    (Design { target: 700 }, other_work, "Open it"),
-    (linked, Design {}, ""),
-    (none, linked, ""),
-  )
-
-  crashed = open_tab("/")
-  set_saved_text(crashed, earlier.map(design => json.encode(design)))
-  crashed.close()
-  tab = open_tab("/#{shared_link}")
-  wait(1m)
-  put_back(tab, latest)
-  expect tab.is_visible("Open the shared design?") == not answer.is_empty()
-  if not answer.is_empty() {
-    expect saved_design(tab) == latest
-    tab.click(answer)
-  }
-
-  expected = if answer == "Keep mine" { latest } else { linked }
-  expect saved_design(tab) == expected and tab.address() == "/"
-  expect tab.is_visible("Clear pins ({expected.pins.size})")
-}
-
-test "a link asks even if work comes back over a change to it, or from an earlier release" {
-  set_time_limit(120s)
-  tab = open_tab("/#{shared_link}")
-  if each("changed", "earlier release") == "changed" {
-    tab.click("Pine")
-    put_back(tab, other_work)
-  } else {
-    save_elsewhere(tab, other_work)
-  }
-
-  tab.click("Open it")
-  expect saved_design(tab) == try links.read(shared_link)
-}
-
-test "a link that has opened doesn't come back when another tab changes its design" {
-  set_time_limit(120s)
-  first = open_tab("/#{shared_link}")
-  second = open_tab("/")
-  for label in ["Pine", "Start over"] {
-    second.click(label)
-    expect not first.is_visible("Open the shared design?") and first.address() == "/"
-    expect first.value("Brand color") == second.value("Brand color")
-  }
-
-  expect saved_design(first) == Design {}
-  second.visit("/#warmth=0&target=700&brand=aa0000")
-  expect not first.is_visible("Open the shared design?") and first.value("Brand color") == "#aa0000"
 }

@@ -1,9 +1,7 @@
-import json
+// Changes to the design, and Undo and Redo.
 import random
-import test_tabs { BrowserTab, css, open_blank_tab, open_tab }
-import ./views/helpers {
-  inspect, is_drawn, pin, save_elsewhere, saved_design, set_saved_text, shows_design,
-}
+import test_tabs { BrowserTab, css, open_tab }
+import ./views/helpers { inspect, is_drawn, pin, saved_design, shows_design }
 
 with test_tabs
 
@@ -52,167 +50,6 @@ test "clearing the pins keeps the choices, starting over doesn't, and both can b
   expect shows_design(tab, Design {})
   tab.double_click("Undo")
   expect is_drawn(tab, :light, :page, Rgb(0xfffff0)) and is_drawn(tab, :dark, :page, Rgb(0x000080))
-}
-
-test "a design outlasts a reload" {
-  tab = open_tab("/")
-  tab.click("Pine")
-  pin(tab, :dark, :card, "#203040")
-  tab.reload()
-  expect tab.value("Brand color") == "#0f766e" and is_drawn(tab, :dark, :card, Rgb(0x203040))
-}
-
-test "a design that an earlier release saved is opened, and doesn't come back once it's cleared" {
-  set_time_limit(120s)
-  tab = open_blank_tab()
-  earlier = `{"target":700,"pins":[[["dark","card"],{"red":32,"green":48,"blue":64}]]}`
-  tab.store(:local, "design", earlier)
-  tab.visit("/")
-  tab.click("Pine")
-  tab.reload()
-  expect is_drawn(tab, :dark, :card, Rgb(0x203040))
-  expect tab.value("Brand color") == "#0f766e" and tab.value("Contrast target") == "700"
-  tab.click("Start over")
-  tab.reload()
-  expect tab.is_disabled("Start over")
-}
-
-test "two tabs keep each other's pins" {
-  (first, second) = (open_tab("/"), open_tab("/"))
-  pin(first, :light, :page, "ivory")
-  pin(second, :dark, :page, "navy")
-  for tab in [first, second] { expect tab.is_visible("Clear pins (2)") }
-  expect first.is_disabled("Undo")
-}
-
-test "a tab that missed another's changes keeps them when it makes its own" {
-  tab = open_tab("/")
-  pin(tab, :light, :page, "ivory")
-
-  // The other tab frees that pin, makes another and raises the target.
-  var design = Design { target: 700 }
-  design.set_pin(:dark, :card, Rgb(0x203040))
-  save_elsewhere(tab, design, is_heard: false)
-
-  tab.click("Pine")
-  design.brand = Rgb(0x0f766e)
-  expect shows_design(tab, design) and tab.is_disabled("Undo")
-  expect saved_design(tab) == design
-}
-
-test "an open tab keeps its pins if what's saved is wiped without its hearing" {
-  tab = open_tab("/")
-  pin(tab, :dark, :card, "#203040")
-  set_saved_text(tab, none, is_heard: false)
-  tab.click("Pine")
-  tab.reload()
-  expect is_drawn(tab, :dark, :card, Rgb(0x203040))
-}
-
-test "an open tab keeps its pins when it hears that what's saved was wiped" {
-  tab = open_tab("/")
-  pin(tab, :dark, :card, "#203040")
-  set_saved_text(tab, none)
-  expect is_drawn(tab, :dark, :card, Rgb(0x203040)) and tab.is_enabled("Undo")
-}
-
-test "the last pin stays free when a tab that missed its freeing saves" {
-  tab = open_tab("/")
-  pin(tab, :dark, :card, "#203040")
-  save_elsewhere(tab, Design {}, is_heard: false)
-  tab.click("Pine")
-  expect tab.is_visible("Clear pins (0)")
-}
-
-test "a tab follows any design that's saved elsewhere, and keeps its own if there's none" {
-  set_time_limit(120s)
-  mine = Design { pins: Map.of([Role.sidebar], role => ((Mode.light, role), Rgb(0x203040))) }
-  (text, kept) = each<(Text?, Design)>(
-    (json.encode(Design { target: 700 }), Design { target: 700 }),
-    (json.encode(Design {}), Design {}),
-    (`{"target": 5}`, mine),
-    (none, mine),
-  )
-
-  tab = open_tab("/")
-  tab.type("Pick role color", "#203040")
-  set_saved_text(tab, text, is_heard: each(true, false))
-  tab.click("Pine")
-  expected = Design { ..kept, brand: Rgb(0x0f766e) }
-  expect saved_design(tab) == expected
-  expect is_drawn(tab, :light, :sidebar, Theme(expected, :light).color(:sidebar))
-}
-
-test "a pin that couldn't be saved outlasts other choices, and is saved once there's room" {
-  tab = open_tab("/")
-  tab.click("Sky")
-  tab.set_storage_full(true)
-  pin(tab, :dark, :card, "#203040")
-  tab.click("AAA")
-  expect is_drawn(tab, :dark, :card, Rgb(0x203040)) and tab.is_enabled("Undo")
-  tab.set_storage_full(false)
-  tab.click("Pine")
-  tab.reload()
-  expect is_drawn(tab, :dark, :card, Rgb(0x203040)) and tab.value("Contrast target") == "700"
-}
-
-test "saved and unsaved pins both outlast a wipe that makes room" {
-  set_time_limit(120s)
-  tab = open_tab("/")
-  pin(tab, :light, :page, "ivory")
-  tab.set_storage_full(true)
-  pin(tab, :dark, :card, "#203040")
-  tab.set_storage_full(false)
-  set_saved_text(tab, none, is_heard: each(true, false))
-  tab.click("Pine")
-  tab.reload()
-  expect tab.is_visible("Clear pins (2)")
-}
-
-fn warns_of_unsaved_work(tab: BrowserTab) -> Bool {
-  tab.screen().contains("Your changes couldn't be saved on this device.")
-}
-
-test "a tab whose save failed saves again after another tab has" {
-  set_time_limit(120s)
-  (first, second) = (open_tab("/"), open_tab("/"))
-  pin(first, :light, :sidebar, "#172b4d")
-  first.set_storage_full(true)
-  pin(first, :light, :card, "#fff8e0")
-  expect warns_of_unsaved_work(first)
-  first.set_storage_full(false)
-  pin(second, :light, :field, "#eef2ff")
-  pin(first, :light, :page, "#fafafa")
-  expect not warns_of_unsaved_work(first)
-  for tab in [first, second] {
-    tab.reload()
-    expect is_drawn(tab, :light, :sidebar, Rgb(0x172b4d))
-    expect is_drawn(tab, :light, :card, Rgb(0xfff8e0))
-    expect is_drawn(tab, :light, :field, Rgb(0xeef2ff))
-    expect is_drawn(tab, :light, :page, Rgb(0xfafafa))
-  }
-}
-
-test "an unsaved choice wins at the next save, even if another tab had it for a moment" {
-  set_time_limit(120s)
-  tab = open_tab("/")
-  tab.set_storage_full(true)
-  tab.click("AAA")
-  tab.set_storage_full(false)
-  for target in [700, 900] { save_elsewhere(tab, Design { target }) }
-  tab.click("Pine")
-  expect saved_design(tab) == Design { brand: Rgb(0x0f766e), target: 700 }
-}
-
-test "the page still works if what's saved is damaged, or nothing can be saved" {
-  tab = open_tab("/")
-  set_saved_text(tab, `{"target": 5}`)
-  tab.store(:local, "design", `{"target": 5}`)
-  tab.reload()
-  expect shows_design(tab, Design {})
-  tab.set_storage_full(true)
-  tab.click("AAA")
-  expect shows_design(tab, Design { target: 700 })
 }
 
 type Step = brand | warmth | target | pin | free | clear_pins | undo | redo | reload
