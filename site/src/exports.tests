@@ -147,7 +147,7 @@ test "the document's colors and pairings read back as the report's" (drawn: Desi
   }
 }
 
-test "with no surface added, each export is byte for byte what it was before there were any" {
+test "each export of the default design has its recorded digest" {
   (format, digest) = each(
     (Format.css, "3c5ac9572d1ef2359cdc62ba36cdefc0482e15373c66ec059987ccbb78f60e0e"),
     (Format.json, "826e42972c4edf08c561e94e3a0ff2d3beeadc9d7b9bb77480076a2cbc1e4495"),
@@ -155,6 +155,18 @@ test "with no surface added, each export is byte for byte what it was before the
   )
 
   expect codec.hex(sha256.sha256(write(Report(Design {}), format))) == digest
+}
+
+test "in hex, each export of a design with pins and surfaces has its recorded digest" {
+  var design = having([banner, tooltip], [(:sidebar, 0x003366), (:own_text(1), 0xeeeeee)])
+  design.set_pin(:dark, :link, Rgb(0x99ccff))
+  (format, digest) = each(
+    (Format.css, "761ad46e129eecf8f94ea5902d198e3260c96bae5e038c63225b3680a7c01b5b"),
+    (Format.json, "4fd94e59073807166272bd1e72128fbea391137e2374f50e1b681f47a100b8ca"),
+    (Format.markdown, "46fd78b8ad7922f5dd9a50ae8c2e27523785ecb9ee91ac20cc0af35c6a5f22b0"),
+  )
+
+  expect codec.hex(sha256.sha256(write(Report(design), format, notation: :hex))) == digest
 }
 
 test "a surface's four names come after the first 40, in the order that the surfaces were added" {
@@ -230,16 +242,4 @@ test "HSL changes how each role's color is written, and nothing else" (drawn: De
     expect text.split_text("hsl(").list().size - 1 == times * design.roles().size
     expect back_to_hex(text) == write(report, format, notation: :hex)
   }
-}
-
-test "in hex, a design with pins and surfaces is exported byte for byte as it was before HSL" {
-  var design = having([banner, tooltip], [(:sidebar, 0x003366), (:own_text(1), 0xeeeeee)])
-  design.set_pin(:dark, :link, Rgb(0x99ccff))
-  (format, digest) = each(
-    (Format.css, "761ad46e129eecf8f94ea5902d198e3260c96bae5e038c63225b3680a7c01b5b"),
-    (Format.json, "4fd94e59073807166272bd1e72128fbea391137e2374f50e1b681f47a100b8ca"),
-    (Format.markdown, "46fd78b8ad7922f5dd9a50ae8c2e27523785ecb9ee91ac20cc0af35c6a5f22b0"),
-  )
-
-  expect codec.hex(sha256.sha256(write(Report(design), format, notation: :hex))) == digest
 }

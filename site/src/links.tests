@@ -6,21 +6,23 @@ test "a design reads back from its link, but not from any start of it" (design: 
   expect every size in 0..link.size { read(link.first_bytes(size)) is none }
 }
 
-test "a link with a bad part is refused" {
-  good = "dark.card=203040&warmth=-20&target=450&brand=5b4bd6"
-  expect read(good)?.pinned(:dark, :card) == Rgb(0x203040)
-  (from, to) =
-    each(("dark", "dusk"), ("card", "cart"), ("203040", "20304g"), ("-20", "101"), ("450", "299"))
-  expect read(good.replace(from, to)) is none
-}
-
-test "so does a design with surfaces of its own" (seed: u64) {
+test "a design with surfaces reads back from its link, but not from one that's cut short" (
+  seed: u64,
+) {
   design = any_design(seed)
   link = write(design)
   expect read(link) == design
   for size in 0..link.size {
     if link[size] == '&' or size >= link.size - 6 { expect read(link.first_bytes(size)) is none }
   }
+}
+
+test "a link with a bad part is refused" {
+  good = "dark.card=203040&warmth=-20&target=450&brand=5b4bd6"
+  expect read(good)?.pinned(:dark, :card) == Rgb(0x203040)
+  (from, to) =
+    each(("dark", "dusk"), ("card", "cart"), ("203040", "20304g"), ("-20", "101"), ("450", "299"))
+  expect read(good.replace(from, to)) is none
 }
 
 test "a link whose surfaces break the rules is refused" {

@@ -47,7 +47,7 @@ test "surfaces outlast a reload, a link and Clear pins, but not Start over" {
   expect saved_design(tab) == Design {} and shows_design(tab, Design {})
 }
 
-test "a design that an earlier release saved is opened, and doesn't come back once it's cleared" {
+test "a design that's saved in :local is opened, and doesn't come back once it's cleared" {
   set_time_limit(120s)
   tab = open_blank_tab()
   earlier = `{"target":700,"pins":[[["dark","card"],{"red":32,"green":48,"blue":64}]]}`

@@ -78,7 +78,7 @@ test "solid pills leave the card's messages green and red" {
   expect ink_of(tab, "Enter a number.") == Rgb(0xc62229) and ink_of(tab, "12%") == Rgb(0x00713a)
 }
 
-test "a design from before text had a role for each surface opens with just its own pins" {
+test "a linked or saved design opens with just its own pins, and other roles follow them" {
   set_time_limit(120s)
   tab = open_tab("/")
   if each("linked", "saved") == "linked" {
