@@ -13,6 +13,7 @@ import ./views/name_field { NameField }
 import ./views/preview { Preview }
 import ./views/results { Results }
 import ./views/surface_editor { SurfaceEditor }
+import ./views/undoable_field { UndoableField }
 
 // These are the only public functions of studio and saving that can change a pin or a surface. The
 // controls for the brand, the warmth and the target reach none of them, apart from a color field's
@@ -23,9 +24,10 @@ claim never uses studio.remove_surface except [SurfaceEditor]
 claim never uses studio.replace_design except [Masthead, sharing.open_link]
 claim never uses studio.take_in except [saving.catch_up]
 claim never uses saving.catch_up except [sharing.open_link, saving.save, saving.follow_other_tab]
-claim never uses studio.undo_step except [Masthead, ColorField, NameField, press_on_page]
-claim never uses studio.redo_step except [Masthead, ColorField, NameField, press_on_page]
+claim never uses studio.undo_step except [Masthead, UndoableField, press_on_page]
+claim never uses studio.redo_step except [Masthead, UndoableField, press_on_page]
 claim never uses studio.cancel_step except [Choices, Inspector]
+claim never uses UndoableField except [ColorField, NameField]
 claim never uses ColorField except [Choices, Inspector]
 claim never uses NameField except [SurfaceEditor]
 
