@@ -8,8 +8,9 @@ import ../selection
 import ../studio
 import ../theme { Theme }
 
-// `light` and `dark` are what those cells show, for the search.
-data ColorRow { role: Role, name: Text, group: Text, light: Text, dark: Text }
+// A cell draws its words from the row, so the search goes by just what's shown.
+data ColorWords { hex: Text, origin: Text }
+data ColorRow { role: Role, name: Text, group: Text, light: ColorWords, dark: ColorWords }
 pub ColorRow is fields.Fields
 
 pub view ColorTable() {
@@ -18,16 +19,16 @@ pub view ColorTable() {
       role,
       name: studio.current.token(role),
       group: role.group.title,
-      light: cell_text(studio.light, role),
-      dark: cell_text(studio.dark, role),
+      light: words_for(studio.light, role),
+      dark: words_for(studio.dark, role),
     }
   })
 
   live columns = [
     data_table.column("name", "Name", width: 225, cell_class: "wrap"),
     data_table.column("group", "Group", filter: true, width: 110, cell_class: "card-top"),
-    data_table.column("light", "Light", sortable: false),
-    data_table.column("dark", "Dark", sortable: false),
+    data_table.column("light.hex", "Light", sortable: false, also_shows: ["light.origin"]),
+    data_table.column("dark.hex", "Dark", sortable: false, also_shows: ["dark.origin"]),
   ]
   live table = data_table.table(@rows, row => row.name, @columns, is_paged: false)
 
@@ -36,19 +37,19 @@ pub view ColorTable() {
     view cell(row, field) {
       match field {
         "name" => <span class="code">{row.name}</span>
-        "light" => <ColorCell theme={studio.light} role={row.role}/>
-        "dark" => <ColorCell theme={studio.dark} role={row.role}/>
+        "light.hex" => <ColorCell theme={studio.light} role={row.role} words={row.light}/>
+        "dark.hex" => <ColorCell theme={studio.dark} role={row.role} words={row.dark}/>
         else => <span class="muted">{row.group}</span>
       }
     }
   </data_table.Table>
 }
 
-fn cell_text(theme: Theme, role: Role) -> Text {
-  "{theme.color(role).hex()} {origins.origin(theme, role)}"
+fn words_for(theme: Theme, role: Role) -> ColorWords {
+  ColorWords { hex: theme.color(role).hex(), origin: origins.origin(theme, role) }
 }
 
-view ColorCell(theme: Theme, role: Role) {
+view ColorCell(theme: Theme, role: Role, words: ColorWords) {
   <button
     class="plain"
     data-mode={theme.mode.name}
@@ -56,10 +57,10 @@ view ColorCell(theme: Theme, role: Role) {
     on.click={selection.open(theme.mode, role)}
   >
     <i class="chip-of-color" style.background-color="{theme.color(role).css()}"></i>
-    <span class="code">"{theme.color(role).hex()} "</span>
+    <span class="code">"{words.hex} "</span>
     <small class.muted={not theme.is_pinned(role)}>
       if theme.is_pinned(role) { <Icon name={icons.pin}/> }
-      {origins.origin(theme, role)}
+      {words.origin}
     </small>
   </button>
 }

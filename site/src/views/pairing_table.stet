@@ -2,21 +2,16 @@
 import fields
 import extra/data_table
 import ../contrast
-import ../design { Design, Mode }
+import ../design { Design }
 import ../pairings { Pairing }
-import ../roles { Role }
 import ../selection
 import ../studio
 import ./specimen { Specimen, sample_text }
 
-// The table sorts by `ratio` and `needed`, and searches the texts that are shown for them.
 data PairingRow {
-  mode: Mode,
-  role: Role,
-  surface: Role,
+  pairing: Pairing,
   title: Text,
   ratio: Int,
-  needed: Int,
   ratio_text: Text,
   needed_text: Text,
   sample: Text,
@@ -27,12 +22,9 @@ pub PairingRow is fields.Fields
 
 fn row_for(design: Design, pairing: Pairing) -> PairingRow {
   PairingRow {
-    mode: pairing.mode,
-    role: pairing.role,
-    surface: pairing.surface,
+    pairing,
     title: pairing.title(design),
     ratio: pairing.ratio(),
-    needed: pairing.needed,
     ratio_text: contrast.measured_text(pairing.ratio()),
     needed_text: contrast.target_text(pairing.needed),
     sample: sample_text(pairing) else "",
@@ -40,20 +32,31 @@ fn row_for(design: Design, pairing: Pairing) -> PairingRow {
   }
 }
 
+// It sorts by a ratio's hundredths, such as 514. Nobody sees those, so the search goes by the text
+// that's shown for them.
+fn ratio_column(
+  field: Str,
+  label: Str,
+  text_field: Str,
+  width: data_table.Width,
+) -> data_table.Column {
+  data_table.column(field, label, width: width, searchable: false, also_shows: [text_field])
+}
+
 pub view PairingTable() {
   live rows = (pairings.all(studio.light) + pairings.all(studio.dark)).map(
     pairing => row_for(studio.current, pairing)
   )
   live columns = [
-    data_table.column("title", "Pairing", also_shows: ["sample", "ratio_text", "needed_text"]),
-    data_table.column("mode", "Theme", filter: true, width: 90),
-    data_table.column("ratio", "Contrast", width: 110, searchable: false),
-    data_table.column("needed", "Needs", width: 90, searchable: false),
+    data_table.column("title", "Pairing", also_shows: ["sample"]),
+    data_table.column("pairing.mode", "Theme", filter: true, width: 90),
+    ratio_column("ratio", "Contrast", "ratio_text", 110),
+    ratio_column("pairing.needed", "Needs", "needed_text", 90),
     data_table.column("verdict", "Result", filter: true, width: 130, cell_class: "card-top"),
   ]
   live table = data_table.table(
     @rows,
-    row => "{row.mode.name} {row.title}",
+    row => "{row.pairing.mode.name} {row.title}",
     @columns,
     default_sort: "verdict",
     is_paged: false,
@@ -67,15 +70,15 @@ pub view PairingTable() {
 }
 
 view PairingCell(row: PairingRow, field: Text) {
-  pairing = pairings.measure(studio.theme_for(row.mode), row.role, row.surface)
+  pairing = row.pairing
 
   match field {
-    "title" => <button class="plain" on.click={selection.open(row.mode, row.role)}>
+    "title" => <button class="plain" on.click={selection.open(pairing.mode, pairing.role)}>
       <Specimen pairing={pairing}/>" {row.title}"
     </button>
-    "mode" => "{row.mode.title}"
+    "pairing.mode" => "{pairing.mode.title}"
     "ratio" => "{row.ratio_text}"
-    "needed" => "{row.needed_text}"
+    "pairing.needed" => "{row.needed_text}"
     else => <span
       class="badge"
       class.success={pairing.passes()}
