@@ -10,7 +10,7 @@ pub view Advice() {
   live freeings = repairs.search_pins(selection.theme)
   live pieces = repairs.advice_for(selection.theme, selection.role, () => @freeings)
 
-  for at, advice in @pieces key at {
+  for advice in @pieces key advice.name {
     <div class="advice"><Message advice={advice}/></div>
   }
 }
