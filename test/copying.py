@@ -5,7 +5,7 @@ import random
 import re
 
 from support.chromium import launch
-from support.theme_maker import Design, click, download, open_design, serve_site, tower
+from support.theme_maker import Design, download, open_design, push_button, serve_site, tower
 
 FILE_NAMES = {"CSS": "theme.css", "JSON": "theme.json", "Markdown": "theme.md"}
 HELD = {"button": "left", "buttons": 1}
@@ -37,7 +37,7 @@ def prepare(tab, address, surfaces):
 def show(tab, title):
     """Opens the dialog at a format, and returns that file."""
     text = download(tab, title, FILE_NAMES[title])
-    click(tab, "Export")
+    push_button(tab, "Export")
     tab.wait_for("document.querySelector('dialog[open] pre') && !document.getAnimations().length")
     return text
 
@@ -113,7 +113,7 @@ def main():
             prepare(tab, address, tower("card"))
             for notation, titles in [("Hex", ["JSON", "Markdown", "CSS"]), ("HSL", ["Markdown", "CSS"])]:
                 for label in ["Export", notation]:
-                    click(tab, label)
+                    push_button(tab, label)
                 for title in titles:
                     try_selections(tab, show(tab, title), rng)
 

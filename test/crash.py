@@ -5,7 +5,7 @@ import tempfile
 import time
 
 from support.chromium import launch
-from support.theme_maker import Design, click, download, open_design, serve_site
+from support.theme_maker import Design, download, open_design, push_button, serve_site
 
 
 def main():
@@ -17,7 +17,7 @@ def main():
             # Chromium puts localStorage on disk after five seconds, and then only once a minute.
             time.sleep(7)
             for label in ["Pine", "AAA", "Pin to gray 900", "In dark", "Pin to brand 200"]:
-                click(tab, label)
+                push_button(tab, label)
             exported = download(tab, "JSON", "theme.json")
             time.sleep(10)
             browser.kill()

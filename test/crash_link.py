@@ -6,7 +6,7 @@ import tempfile
 import time
 
 from support.chromium import launch, wait_until
-from support.theme_maker import Design, click, link_of, reload, serve_site, type_in
+from support.theme_maker import Design, link_of, push_button, reload, serve_site, type_in
 
 SHARED = Design(brand="#c2256b", warmth=-50, target=700, pins={("dark", "card"): "#203040"})
 
@@ -23,11 +23,11 @@ def work_and_crash(address, profile):
     with launch(profile) as browser:
         tab = visit(browser, address)
         for label in ["Sky", "Start over"]:
-            click(tab, label)
+            push_button(tab, label)
 
         # Chromium puts localStorage on disk after five seconds, and then only once a minute.
         time.sleep(7)
-        click(tab, "Pine")
+        push_button(tab, "Pine")
         type_in(tab, "#inspector .code", "#003366")
         type_in(tab, "form input", "banner")
         work = link_of(tab)
@@ -43,7 +43,7 @@ def opens_over_no_work(address, profile):
         tab = visit(browser, address + SHARED.link())
         tab.wait_for("document.querySelector('.preview') && !location.hash")
         time.sleep(7)
-        click(tab, "Start over")
+        push_button(tab, "Start over")
         time.sleep(3)
         browser.kill()
 
@@ -63,7 +63,7 @@ def main():
             with launch(profile) as browser:
                 tab = visit(browser, address + SHARED.link())
                 tab.wait_for("document.querySelector('dialog[open]')?.textContent.includes('Open the shared design?')")
-                click(tab, answer)
+                push_button(tab, answer)
                 tab.wait_for("!location.hash")
                 assert link_of(tab) == expected, f"{answer} gave {link_of(tab)}"
                 reload(tab)

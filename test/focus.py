@@ -2,7 +2,7 @@
 """Takes the focus through the whole page and back, and expects to see each control on the way."""
 
 from support.chromium import launch
-from support.theme_maker import Design, click, open_design, serve_site, tower
+from support.theme_maker import Design, open_design, push_button, serve_site, tower
 
 # The choices stay at the top of the first, and the inspector covers the bottom of the second.
 SIZES = [(1280, 720), (390, 800)]
@@ -26,11 +26,11 @@ def main():
     problems = []
     with serve_site() as address, launch() as browser, browser.new_tab() as tab:
         open_design(tab, address, Design(pins={("dark", "link"): "#000000"}, surfaces=tower("card", 2)))
-        click(tab, "In dark")  # This opens the inspector.
+        push_button(tab, "In dark")  # This opens the inspector.
         for width, height in SIZES:
             tab.resize(width, height)
             for panel in ["Ramps", "Colors", "Pairings"]:
-                click(tab, panel)
+                push_button(tab, panel)
                 if hidden := tab.run(HIDDEN_CONTROLS):
                     problems.append(f"{panel} at {width} hides {len(hidden)}, such as {hidden[0]}")
 

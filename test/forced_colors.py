@@ -2,7 +2,7 @@
 """A device that forces its own colors, for high contrast, mustn't replace the design's."""
 
 from support.chromium import launch
-from support.theme_maker import Design, click, open_design, serve_site
+from support.theme_maker import Design, open_design, push_button, serve_site
 
 # Every color that comes from a design is in a style attribute.
 REPLACED = """[...document.querySelectorAll('[style]')].flatMap(element =>
@@ -33,7 +33,7 @@ def main():
             if track_pictures(tab) != usual_tracks:
                 problems.append("a slider's track is replaced")
             for panel in ["Ramps", "Colors", "Pairings"]:
-                click(tab, panel)
+                push_button(tab, panel)
                 if replaced := tab.run(REPLACED):
                     problems.append(f"with {panel} showing, {len(replaced)} colors are replaced")
 

@@ -6,7 +6,7 @@ import json
 import random
 
 from support.chromium import launch
-from support.theme_maker import Design, click, colors_of, download, open_design, serve_site, tower
+from support.theme_maker import Design, colors_of, download, open_design, push_button, serve_site, tower
 
 SURFACES = tower("card")
 MODES = ["light", "dark"]
@@ -36,7 +36,7 @@ def check_design(browser, address, design):
         open_design(tab, address, design)
         report = json.loads(download(tab, "JSON", "theme.json"))
         for label in ["Export", "CSS", "HSL", "Close export"]:
-            click(tab, label)
+            push_button(tab, label)
         tab.wait_for("!document.querySelector('dialog[open]')")
         css = download(tab, "CSS", "theme.css")
 

@@ -6,7 +6,7 @@ import random
 from dataclasses import replace
 
 from support.chromium import launch, wait_until
-from support.theme_maker import Design, click, link_of, open_design, reload, serve_site, type_in
+from support.theme_maker import Design, link_of, open_design, push_button, reload, serve_site, type_in
 
 ROLE_PICKER, BRAND_PICKER = "#inspector [type=color]", ".choices [type=color]"
 ARROWS = ["ArrowDown", "ArrowUp", "ArrowLeft", "ArrowRight"]
@@ -28,7 +28,7 @@ class Picker:
         self.tab, self.input = tab, f"document.querySelector({selector!r})"
         self.first_color = self.color()
         tab.run(f"{self.input}.addEventListener('input', event => {{ window.picked = event.target.value }}, true)")
-        tab.click(selector)
+        tab.mouse_click(selector)
         wait_until(self.is_open, "the picker to open")
 
     def color(self):
@@ -53,11 +53,11 @@ class Picker:
         if ending in ["Enter", "Escape"]:
             self.press_until(ending, lambda: not self.is_open())
         else:
-            self.tab.click(ending)
+            self.tab.mouse_click(ending)
 
 
 def select(tab, slug):
-    tab.run(f"document.querySelector('[data-mode=light] [data-ink={slug}]').click()")
+    tab.script_click(f"[data-mode=light] [data-ink={slug}]")
     tab.wait_for(f"document.querySelector('#inspector select').value == {slug!r}")
 
 
@@ -89,7 +89,7 @@ def escape_leaves_a_role_free(tab):
 
     reload(tab)
     select(tab, "button_text")
-    click(tab, "Sunflower")
+    push_button(tab, "Sunflower")
     expect_shown(tab, "#160d00", "Auto", can_undo=True)
     assert tab.run("document.body.textContent").count("All 29 pairings pass") == 2
 
@@ -97,7 +97,7 @@ def escape_leaves_a_role_free(tab):
 def enter_pins_a_role(tab):
     darken_button_text(tab, "Enter")
     expect_shown(tab, "#fafafa", "Pin", can_undo=True)
-    click(tab, "Undo")
+    push_button(tab, "Undo")
     expect_shown(tab, "#ffffff", "Auto", can_undo=False)
 
 
@@ -109,12 +109,12 @@ def escape_leaves_a_pin(tab):
     picker.move("ArrowDown")
     picker.close("Escape")
     expect_shown(tab, "#0645ad", "Pin", can_undo=True)
-    click(tab, "Undo")
+    push_button(tab, "Undo")
     expect_shown(tab, automatic, "Auto", can_undo=False)
 
 
 def escape_leaves_a_pin_that_was_missed(tab):
-    click(tab, "Pine")
+    push_button(tab, "Pine")
     select(tab, "link")
     tab.run(f"({SAVE_UNHEARD})({{pins: [[['light', 'link'], {{red: 6, green: 69, blue: 173}}]]}})")
     picker = Picker(tab)
@@ -134,8 +134,8 @@ def wander(tab, design, selector, ending, goes_back, misses_a_save, rng):
         tab.run(f"({SAVE_UNHEARD})({{warmth: {design.warmth}}})")
     else:
         # This leaves a step to redo, and none to undo.
-        click(tab, "AAA")
-        click(tab, "Undo")
+        push_button(tab, "AAA")
+        push_button(tab, "Undo")
 
     picker = Picker(tab, selector)
     for round_number in range(rng.randint(1, 2)):
@@ -152,7 +152,7 @@ def wander(tab, design, selector, ending, goes_back, misses_a_save, rng):
     if color != picker.first_color:
         change = {"brand": color} if selector == BRAND_PICKER else {"pins": {("light", "muted-text"): color}}
         assert link_of(tab) == replace(design, **change).link(), "the color wasn't taken"
-        click(tab, "Undo")
+        push_button(tab, "Undo")
     assert link_of(tab) == design.link(), f"{link_of(tab)} isn't {design.link()}"
     assert tab.run("document.querySelector('[aria-label=Undo]').disabled"), "there's a step to undo"
     if not misses_a_save:

@@ -112,10 +112,9 @@ def theme_problems(mode, design, theme, parts):
 
 
 def click_and_hold(tab, selector):
-    box = tab.run(f"document.querySelector({selector!r}).getBoundingClientRect().toJSON()")
-    middle = {"x": box["x"] + box["width"] / 2, "y": box["y"] + box["height"] / 2}
-    for kind in ["mouseMoved", "mousePressed", "mouseReleased", "mousePressed"]:
-        tab.call("Input.dispatchMouseEvent", type=kind, button="left", clickCount=1, **middle)
+    x, y = tab.middle(selector)
+    for action in ["Moved", "Pressed", "Released", "Pressed"]:
+        tab.mouse(action, x, y, button="left", clickCount=1)
     tab.wait_for(f"document.querySelector({selector!r}).matches('.selected:hover:active')")
 
 
@@ -127,7 +126,7 @@ def look_at(browser, address, scene):
         open_design(tab, address, scene.design)
         report = json.loads(download(tab, "JSON", "theme.json"))
 
-        bottom = tab.run("document.querySelector('.previews').getBoundingClientRect().bottom")
+        bottom = tab.box(".previews")["bottom"]
         tab.resize(scene.width, math.ceil(bottom), PIXEL_RATIO)
         if scene.pressed:
             click_and_hold(tab, scene.pressed)

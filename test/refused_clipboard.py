@@ -4,7 +4,7 @@
 import time
 
 from support.chromium import launch
-from support.theme_maker import Design, click, open_design, serve_site
+from support.theme_maker import Design, open_design, push_button, serve_site
 
 REFUSE = "navigator.clipboard.writeText = async () => { throw new DOMException('', 'NotAllowedError') }"
 
@@ -17,7 +17,7 @@ def main():
         open_design(tab, address, Design())
         tab.run(REFUSE)
         for label in ["Pine", "Copy link"]:
-            click(tab, label)
+            push_button(tab, label)
 
         message = f"This browser wouldn't copy the link, which is {address}#warmth=20&target=450&brand=0f766e"
         is_shown = f"document.body.innerText.includes({message!r})"

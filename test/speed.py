@@ -5,7 +5,7 @@ import json
 import random
 
 from support.chromium import launch
-from support.theme_maker import Design, click, colors_of, download, open_design, serve_site, tower
+from support.theme_maker import Design, colors_of, download, open_design, push_button, serve_site, tower
 
 SURFACES = tower("card")
 TOP = SURFACES[-1][0]
@@ -25,9 +25,9 @@ def costs(tab):
     for target in PARTS + BUTTONS:
         start = seconds_worked(tab)
         if target in PARTS:
-            tab.run(f"document.querySelector({target!r}).click()")
+            tab.script_click(target)
         else:
-            click(tab, target)
+            push_button(tab, target)
         tab.run("new Promise(done => setTimeout(done, 400))")
         tab.wait_for("!document.querySelector('.advice button:disabled')")
         yield seconds_worked(tab) - start, target

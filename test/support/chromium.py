@@ -91,11 +91,19 @@ class Tab:
     def mouse(self, action, x, y, **details):
         self.call("Input.dispatchMouseEvent", type=f"mouse{action}", x=x, y=y, **details)
 
-    def click(self, selector):
-        """Clicks with the mouse, which a script's click() can't stand in for in a picker."""
+    def middle(self, selector):
         box = self.box(selector)
+        return box["x"] + box["width"] / 2, box["y"] + box["height"] / 2
+
+    def mouse_click(self, selector):
+        """A script's click can't stand in for this in a picker."""
+        x, y = self.middle(selector)
         for action in ["Pressed", "Released"]:
-            self.mouse(action, box["x"] + box["width"] / 2, box["y"] + box["height"] / 2, button="left", clickCount=1)
+            self.mouse(action, x, y, button="left", clickCount=1)
+
+    def script_click(self, selector):
+        """This moves neither the mouse nor the focus, and reaches an element that's out of view."""
+        self.run(f"document.querySelector({selector!r}).click()")
 
     def resize(self, width, height, pixel_ratio=1):
         size = {"width": width, "height": height, "deviceScaleFactor": pixel_ratio}

@@ -77,7 +77,8 @@ def reload(tab):
     tab.wait_for("document.querySelector('.preview')")
 
 
-def click(tab, label):
+def push_button(tab, label):
+    """Waits for the button with this label, and clicks it by a script, without the mouse."""
     button = f"""[...document.querySelectorAll('button')]
         .find(button => (button.ariaLabel ?? button.textContent.trim()) == {label!r})"""
     tab.wait_for(button)
@@ -93,7 +94,7 @@ def type_in(tab, selector, text):
 
 def link_of(tab):
     tab.run("window.link = null; navigator.clipboard.writeText = async text => { window.link = text }")
-    click(tab, "Copy link")
+    push_button(tab, "Copy link")
     tab.wait_for("window.link")
     return tab.run("new URL(link).hash")
 
@@ -102,10 +103,10 @@ def download(tab, format_title, file_name):
     with tempfile.TemporaryDirectory() as folder:
         tab.download_to(folder)
         for label in ["Export", format_title, "Download"]:
-            click(tab, label)
+            push_button(tab, label)
         file = Path(folder, file_name)
         wait_until(lambda: file.exists() and file.stat().st_size > 0, file_name)
-        click(tab, "Close export")
+        push_button(tab, "Close export")
         tab.wait_for("!document.querySelector('dialog[open]')")
         return file.read_text()
 
