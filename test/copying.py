@@ -7,7 +7,6 @@ import re
 from support.chromium import launch
 from support.theme_maker import Design, download, open_design, push_button, serve_site, tower
 
-FILE_NAMES = {"CSS": "theme.css", "JSON": "theme.json", "Markdown": "theme.md"}
 HELD = {"button": "left", "buttons": 1}
 
 # Where the selection starts and ends, each as a line's number and the text before it on that line.
@@ -36,7 +35,7 @@ def prepare(tab, address, surfaces):
 
 def show(tab, title):
     """Opens the dialog at a format, and returns that file."""
-    text = download(tab, title, FILE_NAMES[title])
+    text = download(tab, title)
     push_button(tab, "Export")
     tab.wait_for("document.querySelector('dialog[open] pre') && !document.getAnimations().length")
     return text

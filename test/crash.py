@@ -2,9 +2,9 @@
 """Kills Chromium while someone is designing, and expects all of their work when it's reopened."""
 
 import tempfile
-import time
 
 from support.chromium import launch
+from support.crashes import ending_in_a_crash
 from support.theme_maker import Design, download, open_design, push_button, serve_site
 
 
@@ -13,20 +13,16 @@ def main():
         with launch(profile) as browser:
             tab = browser.open_tab()
             open_design(tab, address, Design(warmth=-50))
-
-            # Chromium puts localStorage on disk after five seconds, and then only once a minute.
-            time.sleep(7)
-            for label in ["Pine", "AAA", "Pin to gray 900", "In dark", "Pin to brand 200"]:
-                push_button(tab, label)
-            exported = download(tab, "JSON", "theme.json")
-            time.sleep(10)
-            browser.kill()
+            with ending_in_a_crash(tab):
+                for label in ["Pine", "AAA", "Pin to gray 900", "In dark", "Pin to brand 200"]:
+                    push_button(tab, label)
+                exported = download(tab, "JSON")
 
         with launch(profile) as browser:
             tab = browser.open_tab()
             tab.call("Page.navigate", url=address)
             tab.wait_for("document.body?.textContent.includes('Clear pins (2)')")
-            assert download(tab, "JSON", "theme.json") == exported, "the design came back changed"
+            assert download(tab, "JSON") == exported, "the design came back changed"
 
     print("The whole design outlasted a crash.")
 

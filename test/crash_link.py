@@ -3,54 +3,49 @@
 
 import shutil
 import tempfile
-import time
 
 from support.chromium import launch, wait_until
-from support.theme_maker import Design, link_of, push_button, reload, serve_site, type_in
+from support.crashes import ending_in_a_crash, wait_for_recovery
+from support.theme_maker import Design, link_of, open_design, push_button, reload, serve_site, type_in
 
 SHARED = Design(brand="#c2256b", warmth=-50, target=700, pins={("dark", "card"): "#203040"})
 
 
-def visit(browser, address):
+def new_window(browser):
     tab = browser.open_tab()
     tab.resize(1400, 900)
-    tab.call("Page.navigate", url=address)
     return tab
 
 
 def work_and_crash(address, profile):
     """Returns a link to the work. Only the default design has reached localStorage's own file."""
     with launch(profile) as browser:
-        tab = visit(browser, address)
+        tab = new_window(browser)
+        tab.call("Page.navigate", url=address)
         for label in ["Sky", "Start over"]:
             push_button(tab, label)
 
-        # Chromium puts localStorage on disk after five seconds, and then only once a minute.
-        time.sleep(7)
-        push_button(tab, "Pine")
-        type_in(tab, "#inspector .code", "#003366")
-        type_in(tab, "form input", "banner")
-        work = link_of(tab)
-        assert all(part in work for part in ["brand=0f766e", "light.sidebar=003366", "=banner."]), work
-        time.sleep(10)
-        browser.kill()
+        with ending_in_a_crash(tab):
+            push_button(tab, "Pine")
+            type_in(tab, "#inspector .code", "#003366")
+            type_in(tab, "form input", "banner")
+            work = link_of(tab)
+            assert all(part in work for part in ["brand=0f766e", "light.sidebar=003366", "=banner."]), work
     return work
 
 
 def opens_over_no_work(address, profile):
     """The crash leaves the link's own design in place, and then the default comes back."""
     with launch(profile) as browser:
-        tab = visit(browser, address + SHARED.link())
-        tab.wait_for("document.querySelector('.preview') && !location.hash")
-        time.sleep(7)
-        push_button(tab, "Start over")
-        time.sleep(3)
-        browser.kill()
+        tab = new_window(browser)
+        open_design(tab, address, SHARED)
+        with ending_in_a_crash(tab, idle_seconds=3):
+            push_button(tab, "Start over")
 
     with launch(profile) as browser:
-        tab = visit(browser, address + SHARED.link())
-        tab.wait_for("document.querySelector('.preview') && !location.hash")
-        time.sleep(3)
+        tab = new_window(browser)
+        open_design(tab, address, SHARED)
+        wait_for_recovery()
         wait_until(lambda: link_of(tab) == SHARED.link(), "the link's design")
 
 
@@ -61,7 +56,8 @@ def main():
         for answer, expected in [("Keep mine", work), ("Open it", SHARED.link())]:
             profile = shutil.copytree(f"{folder}/crashed", f"{folder}/{answer}", symlinks=True)
             with launch(profile) as browser:
-                tab = visit(browser, address + SHARED.link())
+                tab = new_window(browser)
+                tab.call("Page.navigate", url=address + SHARED.link())
                 tab.wait_for("document.querySelector('dialog[open]')?.textContent.includes('Open the shared design?')")
                 push_button(tab, answer)
                 tab.wait_for("!location.hash")

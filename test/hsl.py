@@ -6,7 +6,9 @@ import json
 import random
 
 from support.chromium import launch
-from support.theme_maker import Design, colors_of, download, open_design, push_button, serve_site, tower
+from support.theme_maker import (
+    Design, colors_of, download, download_report, open_design, push_button, serve_site, tower, use_stylesheet,
+)
 
 SURFACES = tower("card")
 MODES = ["light", "dark"]
@@ -34,19 +36,17 @@ def check_design(browser, address, design):
     """Returns the names that it exports."""
     with browser.new_tab() as tab:
         open_design(tab, address, design)
-        report = json.loads(download(tab, "JSON", "theme.json"))
+        report = download_report(tab)
         for label in ["Export", "CSS", "HSL", "Close export"]:
             push_button(tab, label)
         tab.wait_for("!document.querySelector('dialog[open]')")
-        css = download(tab, "CSS", "theme.css")
+        css = download(tab, "CSS")
 
     names = list(colors_of(report["light"]))
     assert css.count(": hsl(") == 3 * len(names)
     with browser.new_tab() as tab:
         for device, attribute, mode in [("light", "", "light"), ("light", "dark", "dark"), ("dark", "", "dark")]:
-            html = f'<!doctype html><html data-theme="{attribute}"><style>{css}</style><body>'
-            tab.set_media({"prefers-color-scheme": device})
-            tab.run(f"document.write({json.dumps(html)}); document.close()")
+            use_stylesheet(tab, css, device, attribute)
             for name, found in zip(names, tab.run(f"({COLORS})({json.dumps(names)})"), strict=True):
                 color = design.pins.get((mode, name), colors_of(report[mode])[name])
                 assert found == [color, color], f"{name} in {mode} is {found}, and not {color}"

@@ -5,14 +5,15 @@ Each text and mark has to be in its exported color, on its surface's, with nothi
 to have a flag that can be read if those pixels are below the target, and no flag otherwise.
 """
 
-import json
 import math
 import random
 from dataclasses import dataclass, field
 from pathlib import Path
 
 from support.chromium import launch
-from support.theme_maker import Design, colors_of, download, open_design, own_names, serve_site, tower
+from support.theme_maker import (
+    Design, colors_of, download_report, exported_names, open_design, own_names, serve_site, tower,
+)
 
 LOOK = (Path(__file__).parent / "support/look.js").read_text()
 MODES = ["light", "dark"]
@@ -124,7 +125,7 @@ def look_at(browser, address, scene):
         tab.resize(scene.width, 800)
         tab.set_media(scene.media)
         open_design(tab, address, scene.design)
-        report = json.loads(download(tab, "JSON", "theme.json"))
+        report = download_report(tab)
 
         bottom = tab.box(".previews")["bottom"]
         tab.resize(scene.width, math.ceil(bottom), PIXEL_RATIO)
@@ -189,11 +190,7 @@ def scenes(names):
 def main():
     problems, part_count, flag_count = [], 0, 0
     with serve_site() as address, launch() as browser:
-        with browser.new_tab() as tab:
-            open_design(tab, address, Design())
-            names = list(colors_of(json.loads(download(tab, "JSON", "theme.json"))["light"]))
-
-        for scene in scenes(names):
+        for scene in scenes(exported_names(browser, address, Design())):
             report, parts = look_at(browser, address, scene)
             part_count += len(parts)
             flag_count += sum(bool(part["flag"]) for part in parts)

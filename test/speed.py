@@ -1,11 +1,10 @@
 #!/usr/bin/env python3
 """Clicks round the largest designs, and expects no click to cost the page a second."""
 
-import json
 import random
 
 from support.chromium import launch
-from support.theme_maker import Design, colors_of, download, open_design, push_button, serve_site, tower
+from support.theme_maker import Design, exported_names, open_design, push_button, serve_site, tower
 
 SURFACES = tower("card")
 TOP = SURFACES[-1][0]
@@ -36,9 +35,7 @@ def costs(tab):
 def main():
     rng, found = random.Random(1), []
     with serve_site() as address, launch() as browser:
-        with browser.new_tab() as tab:
-            open_design(tab, address, Design(surfaces=SURFACES))
-            names = list(colors_of(json.loads(download(tab, "JSON", "theme.json"))["light"]))
+        names = exported_names(browser, address, Design(surfaces=SURFACES))
         assert len(names) == 88
 
         # Roles that are free have to be fitted again for each pin that's tried.

@@ -1,10 +1,10 @@
 #!/usr/bin/env python3
 """Puts the downloaded CSS in an empty page, and asks the browser which theme is in force."""
 
-import json
-
 from support.chromium import launch
-from support.theme_maker import Design, colors_of, download, open_design, serve_site
+from support.theme_maker import (
+    Design, colors_of, download, download_report, open_design, serve_site, use_stylesheet,
+)
 
 PAGES = {"light": "#fffff0", "dark": "#000080"}
 
@@ -26,12 +26,9 @@ VARIABLES = """Object.fromEntries([...document.body.computedStyleMap()]
 
 
 def check_case(tab, css, report, device, attribute, mode):
-    root = f'<html data-theme="{attribute}">' if attribute else "<html>"
-    html = f"<!doctype html>{root}<style>{css}</style><body>"
-    tab.set_media({"prefers-color-scheme": device})
-    tab.run(f"document.write({json.dumps(html)}); document.close()")
+    use_stylesheet(tab, css, device, attribute)
 
-    problem = f"on a {device} device, {root} doesn't get the {mode} theme's"
+    problem = f"on a {device} device, a data-theme of {attribute} doesn't get the {mode} theme's"
     variables = tab.run(VARIABLES)
     assert variables.get("page") == PAGES[mode], f"{problem} pinned page"
     assert variables == colors_of(report[mode]), f"{problem} colors"
@@ -43,8 +40,8 @@ def main():
     with serve_site() as address, launch() as browser:
         with browser.new_tab() as tab:
             open_design(tab, address, design)
-            css = download(tab, "CSS", "theme.css")
-            report = json.loads(download(tab, "JSON", "theme.json"))
+            css = download(tab, "CSS")
+            report = download_report(tab)
 
         with browser.new_tab() as tab:
             for case in CASES:

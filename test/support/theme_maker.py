@@ -1,6 +1,7 @@
 """Serves the built site, and uses it as a designer would."""
 
 import http.server
+import json
 import os
 import tempfile
 import threading
@@ -9,6 +10,8 @@ from dataclasses import dataclass, field
 from pathlib import Path
 
 from .chromium import wait_until
+
+FILE_NAMES = {"CSS": "theme.css", "JSON": "theme.json", "Markdown": "theme.md"}
 
 
 @dataclass
@@ -99,7 +102,8 @@ def link_of(tab):
     return tab.run("new URL(link).hash")
 
 
-def download(tab, format_title, file_name):
+def download(tab, format_title):
+    file_name = FILE_NAMES[format_title]
     with tempfile.TemporaryDirectory() as folder:
         tab.download_to(folder)
         for label in ["Export", format_title, "Download"]:
@@ -111,6 +115,25 @@ def download(tab, format_title, file_name):
         return file.read_text()
 
 
+def download_report(tab):
+    """The exported JSON, parsed."""
+    return json.loads(download(tab, "JSON"))
+
+
+def exported_names(browser, address, design):
+    with browser.new_tab() as tab:
+        open_design(tab, address, design)
+        return list(colors_of(download_report(tab)["light"]))
+
+
 def colors_of(theme):
     """The colors in one theme of the exported JSON, by name."""
     return {color["name"]: color["hex"] for color in theme["colors"]}
+
+
+def use_stylesheet(tab, css, device, data_theme):
+    """Puts exported CSS in an empty page, on a light or dark device. `data_theme` may be None."""
+    root = "<html>" if data_theme is None else f'<html data-theme="{data_theme}">'
+    html = f"<!doctype html>{root}<style>{css}</style><body>"
+    tab.set_media({"prefers-color-scheme": device})
+    tab.run(f"document.write({json.dumps(html)}); document.close()")
