@@ -102,41 +102,25 @@ pub fn failures(theme: Theme) -> List<Pairing> {
   all(theme).filter(pairing => not pairing.passes())
 }
 
-// Up to WCAG's AA, no pin can make a role fail if it's free to move and has just one surface.
-pub proof fn one_surface_never_fails(theme: Theme, role: Role, surface: Role) {
-  require theme.design.has(role)
-  require role.is_checked() and not theme.is_pinned(role) and sits_on(role) == [surface]
-  require theme.design.target <= 450
-  claim measure(theme, role, surface).passes()
-
-  free_role_is_fitted(theme, role, surface)
-
-  // White or black has at least 4.58 on any color.
-  contrast.black_or_white_is_readable(theme.color(surface))
-}
-
-// At any target, such a role can only fail if that very surface is pinned.
-pub proof fn one_free_surface_never_fails(theme: Theme, role: Role, surface: Role) {
-  require theme.design.has(role)
-  require role.is_checked() and not theme.is_pinned(role) and sits_on(role) == [surface]
-  require not theme.is_pinned(surface)
-  claim measure(theme, role, surface).passes()
-
-  free_role_is_fitted(theme, role, surface)
-  free_surface_has_room(theme, role, surface)
-}
-
 // Text that's free to move meets the target whenever white or black would, whatever else is pinned.
-pub proof fn free_text_is_readable(theme: Theme, role: Role, surface: Role) {
-  require theme.design.has(role)
-  require role.kind == :text and not theme.is_pinned(role) and sits_on(role).has(surface)
+// The same goes for the chart at 3 to 1, since it's the one mark that has a single surface.
+pub proof fn free_role_is_readable(theme: Theme, role: Role, surface: Role) {
+  require role.kind == :text or role == :chart
+  require theme.design.has(role) and not theme.is_pinned(role) and sits_on(role).has(surface)
 
-  spec target = theme.design.target
+  spec needed = if role == :chart { 300 } else { theme.design.target }
   spec background = theme.color(surface)
-  spec is_readable = contrast.ratio(theme.color(role), background) >= target
-  claim if contrast.ratio(white, background) >= target { is_readable }
-  claim if contrast.ratio(black, background) >= target { is_readable }
-  claim if target <= 450 { is_readable }
+  spec is_readable = contrast.ratio(theme.color(role), background) >= needed
+  claim measure(theme, role, surface).passes() == is_readable
+  claim if contrast.ratio(white, background) >= needed { is_readable }
+  claim if contrast.ratio(black, background) >= needed { is_readable }
+
+  // So it never fails up to WCAG's AA, or at any target on a surface that isn't pinned.
+  claim if needed <= 450 { is_readable }
+  claim if not theme.is_pinned(surface) { is_readable }
+
+  free_role_is_fitted(theme, role, surface)
+  if not theme.is_pinned(surface) { free_surface_has_room(theme, role, surface) }
 
   // White or black has at least 4.58 on any color.
   contrast.black_or_white_is_readable(theme.color(surface))
